@@ -1,0 +1,85 @@
+// The queue at the window. The times of the turns are settled first, and only then is a tray
+// chosen for each. That's why the order can move the waiting about, but can't change its total.
+import ./hesitations { Hesitation }
+import ./settings { Order }
+
+// Minutes count from the night's start, and no night lasts a whole day.
+pub type Minute = Int where 0 <= it <= 1440
+
+// A tray of dough, up to the minute that it joins the queue.
+pub data Batch { number: Int, begun: Minute, mixed: Minute, queued: Minute, hesitation: Hesitation }
+
+// One trip from the queue to the oven.
+pub data Turn { number: Int, taken: Minute, landed: Minute, loaded: Minute, hesitation: Hesitation }
+
+pub data Tray { batch: Batch, turn: Turn }
+
+pub fn Tray.wait(self) -> Int { @turn.taken - @batch.queued }
+
+// Gives each turn a batch, and returns the trays in the order that they cross.
+pub fn serve(batches: [Batch], turns: [Turn], order: Order) -> List<Tray> {
+  proved require batches.size == turns.size
+
+  // Batches come oldest first, and no turn comes before there's a batch for it.
+  proved require every j in 0..batches.size {
+    every i in 0..j { batches[i].queued < batches[j].queued }
+  }
+
+  proved require every i in 0..turns.size { batches[i].queued <= turns[i].taken }
+
+  // Every turn is used, every batch crosses once, and none leaves before it has come.
+  claim result.size == turns.size
+  claim every i in 0..result.size { result[i].turn == turns[i] }
+  claim is_permutation(result.map(tray => tray.batch), batches)
+  claim every tray in result { tray.wait() >= 0 }
+
+  // The total wait makes no mention of the order.
+  claim result.sum(tray => tray.wait())
+    == turns.sum(turn => turn.taken) - batches.sum(batch => batch.queued)
+  claim every j in 0..result.size {
+    every i in 0..j { rightly_precedes(result[i], result[j].batch, order) }
+  }
+
+  var left: List<Batch> = batches
+  var trays = List<Tray>()
+  for done, turn in turns {
+    invariant trays.size == done and left.size == turns.size - done
+    invariant every i in 0..done { trays[i].turn == turns[i] and trays[i].wait() >= 0 }
+    invariant is_permutation(trays.map(tray => tray.batch) + left, batches)
+    invariant every j in 0..left.size {
+      every i in 0..j { left[i].queued < left[j].queued }
+    }
+
+    invariant every i in 0..left.size { left[i].queued <= batches[done + i].queued }
+    invariant trays.sum(tray => tray.wait()) - left.sum(batch => batch.queued)
+      == turns[..done].sum(past => past.taken) - batches.sum(batch => batch.queued)
+    invariant every i in 0..done {
+      every j in 0..left.size { rightly_precedes(trays[i], left[j], order) }
+    }
+
+    invariant every j in 0..done {
+      every i in 0..j { rightly_precedes(trays[i], trays[j].batch, order) }
+    }
+
+    batch = left.remove(choose(left, turn.taken, order))
+    trays.push(Tray { batch, turn })
+  }
+
+  trays
+}
+
+// Whether it was right to take this tray and leave the other batch.
+spec fn rightly_precedes(tray: Tray, other: Batch, order: Order) -> Bool {
+  match order {
+    :oldest_first => other.queued > tray.batch.queued
+    :newest_first => other.queued < tray.batch.queued or other.queued > tray.turn.taken
+  }
+}
+
+fn choose(left: [Batch], minute: Int, order: Order) -> Int {
+  match order {
+    :oldest_first => 0
+    :newest_first =>
+      left.find_last_where(batch => batch.queued <= minute) else panic("the sill is bare")
+  }
+}
