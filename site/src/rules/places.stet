@@ -1,0 +1,82 @@
+// The places where a tray can be, how warm they are, and the way that leads through them.
+import ./dough { Celsius, Minutes }
+import ./settings { Hands, Settings }
+
+pub table Place | phrase: Str {
+  stack         | "in the stack, empty"
+  mixer         | "at the mixer"
+  hoist         | "on the hoist"
+  window        | "by the open window"
+  plank         | "on the plank"
+  flue          | "beside the flue"
+  rack          | "resting on the rack"
+  passage       | "in the passage"
+  doorstep      | "on the doorstep"
+  lane          | "in the lane"
+  hearth        | "on the hearth"
+  oven          | "in the oven"
+  shelf         | "on the shelf"
+}
+
+const indoors = 22
+const fireside = 32
+
+// The warmth that raw dough meets here. There's no dough until it's mixed, and the oven kills the
+// yeast, so nothing rises at either end of the way.
+pub fn Place.warmth(self, night_air: Celsius) -> Celsius? {
+  match self {
+    :stack | :mixer | :oven | :shelf => none
+    :hoist | :rack | :passage => indoors
+    :window | :doorstep => (indoors + night_air) / 2
+    :plank | :lane => night_air
+    :flue | :hearth => fireside
+  }
+}
+
+// A part of the way, and the time that it takes if nobody hesitates.
+pub data Leg { place: Place, minutes: Minutes }
+
+// The way from the mixer to the oven. One tray makes the crossing at a time, and none before the
+// minute that it opens.
+pub data Route { approach: Leg, queue: Place, opens: Minutes, crossing: Leg, arrival: Leg }
+
+// The plank can't go out until the road-menders have gone home, at half past eleven.
+const menders_leave = 90
+
+pub fn route(settings: Settings) -> Route {
+  match settings.lane {
+    :dug_up => over_the_plank(settings.hands)
+    :reopened => across_the_cobbles(Leg { place: :passage, minutes: 2 })
+    :rested => across_the_cobbles(Leg { place: :rack, minutes: 60 })
+  }
+}
+
+fn over_the_plank(hands: Hands) -> Route {
+  Route {
+    approach: Leg { place: :hoist, minutes: 3 },
+    queue: :window,
+    opens: menders_leave,
+    crossing: Leg { place: :plank, minutes: plank_minutes(hands) },
+    arrival: Leg { place: :flue, minutes: 12 },
+  }
+}
+
+fn across_the_cobbles(approach: Leg) -> Route {
+  Route {
+    approach,
+    queue: :doorstep,
+    opens: 0,
+    crossing: Leg { place: :lane, minutes: 2 },
+    arrival: Leg { place: :hearth, minutes: 2 },
+  }
+}
+
+// The more bakers stand on the plank, the less far each has to shuffle.
+pub table plank_minutes(hands: Hands) -> Minutes {
+  1    => 22
+  2    => 18
+  3    => 15
+  4    => 12
+  5    => 10
+  else => 8
+}

@@ -1,0 +1,64 @@
+// When each batch is mixed, and when each turn across the lane is taken.
+import ./hesitations { hesitations }
+import ./places { Route }
+import ./queue { Batch, Turn }
+import ./settings { Pace, Seed }
+
+pub const tray_count = 24
+
+// The mixer begins each batch as soon as the last is done.
+pub fn mix(pace: Pace, route: Route, seed: Seed) -> List<Batch> {
+  claim result.size == tray_count and are_mixed_in_turn(result, pace, route)
+
+  var batches = List<Batch>(), begun = 0
+  for done, hesitation in hesitations(seed, :mixer, tray_count) {
+    invariant batches.size == done and are_mixed_in_turn(batches, pace, route)
+    invariant every batch in batches { batch.mixed <= begun }
+
+    mixed = begun + pace + hesitation.minutes
+    queued = mixed + route.approach.minutes
+    batches.push(Batch { number: done + 1, begun, mixed, queued, hesitation })
+    begun = mixed
+  }
+
+  batches
+}
+
+spec fn are_mixed_in_turn(batches: [Batch], pace: Pace, route: Route) -> Bool {
+  every j in 0..batches.size {
+    batch = batches[j]
+    batch.number == j + 1
+      and batch.mixed == batch.begun + pace + batch.hesitation.minutes
+      and batch.queued == batch.mixed + route.approach.minutes
+      and every i in 0..j { batches[i].mixed <= batch.begun }
+  }
+}
+
+// A turn is taken as soon as the crossing is clear and there's some tray to carry.
+pub fn plan_turns(batches: [Batch], route: Route, seed: Seed) -> List<Turn> {
+  claim result.size == batches.size and are_taken_in_turn(result, batches, route)
+
+  var turns = List<Turn>(), clear: Int = route.opens
+  for done, hesitation in hesitations(seed, :carriers, batches.size) {
+    invariant turns.size == done and are_taken_in_turn(turns, batches, route)
+    invariant clear == if done == 0 { route.opens } else { turns[done - 1].landed }
+
+    taken = max(clear, batches[done].queued)
+    landed = taken + route.crossing.minutes + hesitation.minutes
+    loaded = landed + route.arrival.minutes
+    turns.push(Turn { number: done + 1, taken, landed, loaded, hesitation })
+    clear = landed
+  }
+
+  turns
+}
+
+spec fn are_taken_in_turn(turns: [Turn], batches: [Batch], route: Route) -> Bool {
+  turns.size <= batches.size and every j in 0..turns.size {
+    turn = turns[j]
+    turn.taken == max(batches[j].queued, if j == 0 { route.opens } else { turns[j - 1].landed })
+      and turn.landed == turn.taken + route.crossing.minutes + turn.hesitation.minutes
+      and turn.loaded == turn.landed + route.arrival.minutes
+      and every i in 0..j { turns[i].landed <= turn.taken }
+  }
+}
