@@ -1,0 +1,74 @@
+// One tray's night, as a run of stays with no gap between them and no overlap.
+import ./dough { Celsius, Loaf, Minutes, Spell, bake }
+import ./places { Place, Route }
+import ./queue { Minute, Tray }
+
+pub const day_end = 1440
+
+// A tray is in this place from one minute up to, but not including, another.
+pub data Stay { place: Place, from: Minute, until: Minute, warmth: Celsius? } where from <= until
+
+pub fn Stay.covers(self, minute: Int) -> Bool { @from <= minute < @until }
+
+pub fn Stay.minutes(self) -> Minutes { @until - @from }
+
+// What the raw dough met during this stay, if there was any.
+pub fn Stay.spell(self) -> Spell? { Spell { minutes: @minutes(), warmth: try @warmth } }
+
+pub type Journey {
+  pub readonly tray: Tray,
+  pub readonly stays: List<Stay>,
+  pub readonly loaf: Loaf,
+}
+  // The tray is always somewhere, and is never in two places.
+  claim every minute in 0..day_end { @stays.count(stay => stay.covers(minute)) == 1 }
+  // Its loaf comes of the time and warmth of those same stays, and of nothing else.
+  claim @loaf == bake(@stays.filter_map(stay => stay.spell()))
+
+pub fn Journey.new(tray: Tray, route: Route, night_air: Celsius) -> Journey {
+  claim result.tray == tray
+
+  Tray { batch, turn } = tray
+  stays: List<Stay> = [
+    stay_in(:stack, 0, batch.begun, night_air),
+    stay_in(:mixer, batch.begun, batch.mixed, night_air),
+    stay_in(route.approach.place, batch.mixed, batch.queued, night_air),
+    stay_in(route.queue, batch.queued, turn.taken, night_air),
+    stay_in(route.crossing.place, turn.taken, turn.landed, night_air),
+    stay_in(route.arrival.place, turn.landed, turn.loaded, night_air),
+    stay_in(:oven, turn.loaded, turn.loaded + baking_minutes, night_air),
+    stay_in(:shelf, turn.loaded + baking_minutes, day_end, night_air),
+  ]
+
+  Journey { tray, stays, loaf: bake(stays.filter_map(stay => stay.spell())) }
+}
+
+const baking_minutes = 24
+
+fn stay_in(place: Place, from: Minute, until: Minute, night_air: Celsius) -> Stay {
+  Stay { place, from, until, warmth: place.warmth(night_air) }
+}
+
+pub fn Journey.number(self) -> Int { @tray.batch.number }
+
+// The minute at which the loaf comes out of the oven.
+pub fn Journey.baked(self) -> Int { @tray.turn.loaded + baking_minutes }
+
+pub fn Journey.stay_at(self, minute: Int) -> Stay {
+  require 0 <= minute < day_end
+  claim result.covers(minute) and @stays.has(result)
+
+  @stays.first_where(stay => stay.covers(minute)) else panic("a tray is nowhere")
+}
+
+// The stays in which the dough was rising.
+pub fn Journey.rising(self) -> List<Stay> {
+  @stays.filter(stay => stay.warmth is not none and stay.minutes() > 0)
+}
+
+// Where the dough lingered, which is the longest of the stays in which it was rising.
+pub fn Journey.longest_stay(self) -> Stay {
+  claim @rising().has(result) and every stay in @rising() { stay.minutes() <= result.minutes() }
+
+  @rising().max_by(stay => stay.minutes()) else panic("the dough took no time to cross")
+}
