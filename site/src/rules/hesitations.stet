@@ -23,6 +23,7 @@ const bag: List<Hesitation> = [
 // and not to the tray, so it comes at the same turn whichever tray is in hand.
 pub fn hesitations(seed: Seed, crew: Crew, jobs: Size) -> List<Hesitation> {
   claim result.size == jobs
+  claim never panics
 
   var rng = random.stream(seed, Int(crew))
   List.filled_by(jobs, _ => bag[rng.below(bag.size)])

@@ -40,10 +40,17 @@ pub data Leg { place: Place, minutes: Minutes }
 // minute that it opens.
 pub data Route { approach: Leg, queue: Place, opens: Minutes, crossing: Leg, arrival: Leg }
 
+// Along a route that's this short, even the slowest night is over within a day.
+pub spec fn Route.is_short(self) -> Bool {
+  @approach.minutes <= 60 and @opens <= 90 and @crossing.minutes <= 22 and @arrival.minutes <= 12
+}
+
 // The plank can't go out until the road-menders have gone home, at half past eleven.
 const menders_leave = 90
 
 pub fn route(settings: Settings) -> Route {
+  claim result.is_short()
+
   match settings.lane {
     :dug_up => over_the_plank(settings.hands)
     :reopened => across_the_cobbles(Leg { place: :passage, minutes: 2 })

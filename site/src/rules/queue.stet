@@ -27,6 +27,8 @@ pub fn serve(batches: [Batch], turns: [Turn], order: Order) -> List<Tray> {
 
   proved require every i in 0..turns.size { batches[i].queued <= turns[i].taken }
 
+  claim never panics
+
   // Every turn is used, every batch crosses once, and none leaves before it has come.
   claim result.size == turns.size
   claim every i in 0..result.size { result[i].turn == turns[i] }

@@ -6,14 +6,21 @@ import ./settings { Pace, Seed }
 
 pub const tray_count = 24
 
+// No tray joins the queue, or goes into the oven, later than these minutes.
+const last_queued = 660
+const last_loaded = 1380
+
 // The mixer begins each batch as soon as the last is done.
 pub fn mix(pace: Pace, route: Route, seed: Seed) -> List<Batch> {
+  proved require route.is_short()
+  claim never panics
+  claim every batch in result { batch.queued <= last_queued }
   claim result.size == tray_count and are_mixed_in_turn(result, pace, route)
 
   var batches = List<Batch>(), begun = 0
   for done, hesitation in hesitations(seed, :mixer, tray_count) {
     invariant batches.size == done and are_mixed_in_turn(batches, pace, route)
-    invariant every batch in batches { batch.mixed <= begun }
+    invariant 0 <= begun <= 24 * done and every batch in batches { batch.mixed <= begun }
 
     mixed = begun + pace + hesitation.minutes
     queued = mixed + route.approach.minutes
@@ -36,11 +43,16 @@ spec fn are_mixed_in_turn(batches: [Batch], pace: Pace, route: Route) -> Bool {
 
 // A turn is taken as soon as the crossing is clear and there's some tray to carry.
 pub fn plan_turns(batches: [Batch], route: Route, seed: Seed) -> List<Turn> {
+  proved require route.is_short() and batches.size == tray_count
+  proved require every batch in batches { batch.queued <= last_queued }
+  claim never panics
+  claim every turn in result { turn.loaded <= last_loaded }
   claim result.size == batches.size and are_taken_in_turn(result, batches, route)
 
   var turns = List<Turn>(), clear: Int = route.opens
   for done, hesitation in hesitations(seed, :carriers, batches.size) {
     invariant turns.size == done and are_taken_in_turn(turns, batches, route)
+    invariant clear <= last_queued + 28 * done
     invariant clear == if done == 0 { route.opens } else { turns[done - 1].landed }
 
     taken = max(clear, batches[done].queued)

@@ -1,0 +1,116 @@
+// A whole night, worked out from its settings. Every plate is drawn from one of these.
+import ./journey { Journey }
+import ./places { Route, route }
+import ./queue { Tray, serve }
+import ./settings { Order, Pace, Seed, Settings }
+import ./species { Family, Species, identify }
+import ./timetable { mix, plan_turns, tray_count }
+import ./dough { Spell }
+
+// The journeys are in the order that their trays cross.
+pub type Night { pub readonly settings: Settings, pub readonly journeys: List<Journey> }
+  // No tray is lost, and none is counted twice.
+  claim is_permutation(@journeys.map(journey => journey.number()), range_list(1, tray_count + 1))
+  // The plank never has two trays on it.
+  claim every j in 0..@journeys.size {
+    every i in 0..j {
+      @journeys[i].tray.turn.landed <= @journeys[j].tray.turn.taken
+    }
+  }
+
+pub fn Night.new(settings: Settings) -> Night {
+  claim never panics
+  claim result.settings == settings
+  claim result.total_wait() == timetabled_wait(settings.pace, route(settings), settings.seed)
+
+  // Whatever the other settings are, reopening the lane ruins every loaf, and a rest mends it.
+  claim if settings.lane == :reopened { are_all(result.journeys, :doorstop) }
+  claim if settings.lane == :rested { are_all(result.journeys, :cottager) }
+
+  way = route(settings)
+  batches = mix(settings.pace, way, settings.seed)
+  turns = plan_turns(batches, way, settings.seed)
+  trays = serve(batches, turns, settings.order)
+  journeys = trays.map(tray => follow(tray, settings))
+
+  proof permutation_map(trays.map(tray => tray.batch), batches, batch => batch.number)
+  prove batches.map(batch => batch.number) == range_list(1, tray_count + 1)
+  prove journeys.map(journey => journey.number())
+    == trays.map(tray => tray.batch).map(batch => batch.number)
+  prove journeys.map(journey => journey.tray.wait()) == trays.map(tray => tray.wait())
+  prove if settings.lane != :dug_up {
+    every tray in trays { tray.wait() == 0 }
+  } by {
+    prove every i in 0..turns.size { turns[i].taken == batches[i].queued }
+    prove turns.map(turn => turn.taken) == batches.map(batch => batch.queued)
+    prove trays.sum(tray => tray.wait()) == 0
+  }
+
+  prove every tray in trays { tray.batch.queued == tray.batch.mixed + way.approach.minutes } by {
+    permutation_all(
+      trays.map(one => one.batch),
+      batches,
+      batch => batch.queued == batch.mixed + way.approach.minutes,
+    )
+  }
+
+  Night { settings, journeys }
+}
+
+fn follow(tray: Tray, settings: Settings) -> Journey {
+  spec is_prompt = goes_straight_through(tray, route(settings))
+  claim result.tray == tray
+  claim if is_prompt and settings.lane == :reopened { identify(result.loaf) == :doorstop }
+  claim if is_prompt and settings.lane == :rested { identify(result.loaf) == :cottager }
+
+  journey = Journey(tray, route(settings), settings.night_air())
+  spec outdoors = Spell { minutes: 2 + tray.turn.hesitation.minutes, warmth: settings.night_air() }
+
+  prove 0 <= outdoors.gas() <= 5408 by { cases tray.turn.hesitation }
+  prove if is_prompt and settings.lane != :dug_up {
+    journey.stays.filter_map(stay => stay.spell()) == [
+      Spell { minutes: route(settings).approach.minutes, warmth: 22 },
+      Spell { minutes: 0, warmth: (22 + settings.night_air()) / 2 },
+      outdoors,
+      Spell { minutes: 2, warmth: 32 },
+    ]
+  }
+
+  journey
+}
+
+spec fn goes_straight_through(tray: Tray, way: Route) -> Bool {
+  tray.wait() == 0
+    and tray.batch.queued == tray.batch.mixed + way.approach.minutes
+    and tray.turn.landed == tray.turn.taken + way.crossing.minutes + tray.turn.hesitation.minutes
+    and tray.turn.loaded == tray.turn.landed + way.arrival.minutes
+}
+
+spec fn are_all(journeys: [Journey], species: Species) -> Bool {
+  every journey in journeys { identify(journey.loaf) == species }
+}
+
+spec fn timetabled_wait(pace: Pace, way: Route, seed: Seed) -> Int {
+  batches = mix(pace, way, seed)
+  plan_turns(batches, way, seed).sum(turn => turn.taken) - batches.sum(batch => batch.queued)
+}
+
+// All the minutes that trays spent in the queue.
+pub fn Night.total_wait(self) -> Int { @journeys.sum(journey => journey.tray.wait()) }
+
+pub proof fn the_order_never_changes_the_total_wait(settings: Settings, order: Order) {
+  claim Night(Settings { ..settings, order }).total_wait() == Night(settings).total_wait()
+}
+
+// The minute at which the last loaf comes out of the oven.
+pub fn Night.last_baked(self) -> Int {
+  claim every journey in @journeys { journey.baked() <= result }
+
+  @journeys.map(journey => journey.baked()).max() else panic("a night has no trays")
+}
+
+pub fn Night.as_mixed(self) -> List<Journey> { @journeys.sorted_by(journey => journey.number()) }
+
+pub fn Night.count(self, family: Family) -> Int {
+  @journeys.count(journey => identify(journey.loaf).family == family)
+}
