@@ -1,0 +1,11 @@
+import test_tabs { css, open_tab }
+
+with test_tabs
+
+test "every loaf is drawn and named" {
+  tab = open_tab("/")
+  expect tab.count(css(".flock .loaf")) == 24
+  expect tab.texts(css(".flock .name"))[..3]
+    == ["1. Neat Cottager", "2. Neat Cottager", "3. Morning Goldcrust"]
+  expect tab.texts(css(".census")) == ["Seen this morning: 24 good."]
+}

@@ -1,0 +1,15 @@
+.plate {
+  display: flex;
+  flex-direction: column;
+  gap: .4rem;
+  min-width: 0;
+  padding: .5rem .8rem .6rem;
+  background: var(--plate);
+  border: 1px solid var(--ink);
+  outline: 1px solid var(--rule);
+  outline-offset: 3px;
+}
+
+h2 { margin: 0; font-size: 1rem; font-style: italic; font-weight: 400; text-align: center }
+
+.numeral { font-size: .78rem; font-style: normal; letter-spacing: .16em; text-transform: uppercase }
