@@ -28,6 +28,74 @@ html, body, .light { background: var(--paper); color: var(--ink) }
   stroke-linejoin: round;
 }
 
+.engraving text { fill: var(--ink); stroke: none; text-anchor: middle }
 .engraving .fine { stroke-width: .5 }
 .engraving .wood { fill: #b8976a; stroke-width: .8 }
 .engraving .leaf { fill: #9aa873; stroke-width: .6 }
+
+button, input:not([type="range"]) {
+  height: auto;
+  min-height: 1.9rem;
+  padding: .1rem .7rem;
+  color: var(--ink);
+  font-size: .92rem;
+  font-weight: 400;
+  white-space: nowrap;
+  background: var(--plate);
+  border: 1px solid var(--faded);
+  box-shadow: none;
+}
+
+button:hover:enabled { background: #fffaec; border-color: var(--ink) }
+button[aria-pressed="true"]:enabled { color: var(--plate); background: var(--ink); border-color: var(--ink) }
+button.primary:enabled { color: var(--plate); background: var(--madder); border-color: var(--madder) }
+
+/* A slider is a ruled line with a drop of sealing wax on it. */
+input[type="range"] {
+  width: 100%;
+  height: 1.5rem;
+  min-height: 0;
+  margin: 0;
+  background: linear-gradient(var(--ink), var(--ink)) center / 100% 1px no-repeat;
+  cursor: pointer;
+  appearance: none;
+}
+
+input[type="range"]::-webkit-slider-runnable-track { height: 1.1rem; background: none }
+input[type="range"]::-moz-range-track { background: none }
+
+input[type="range"]::-webkit-slider-thumb {
+  width: 1.1rem;
+  height: 1.1rem;
+  margin: 0;
+  background: var(--madder);
+  border: 2px solid var(--plate);
+  border-radius: 50%;
+  box-shadow: 0 0 0 1px var(--ink);
+  appearance: none;
+}
+
+input[type="range"]::-moz-range-thumb {
+  background: var(--madder);
+  border: 2px solid var(--plate);
+  border-radius: 50%;
+  box-shadow: 0 0 0 1px var(--ink);
+}
+
+/* Each place has one tint, wherever it's shown. */
+.tint-mixer { --tint: #eadfc4 }
+.tint-hoist, .tint-passage { --tint: #c2a56f }
+.tint-window, .tint-doorstep { --tint: #9dbcc4 }
+.tint-rack { --tint: #aebb88 }
+.tint-plank, .tint-lane { --tint: #4a607c }
+.tint-flue, .tint-hearth { --tint: #e8ab55 }
+.tint-oven { --tint: #b5654a }
+
+.swatch {
+  display: inline-block;
+  width: .65rem;
+  height: .65rem;
+  margin-right: .22rem;
+  background: var(--tint);
+  border: 1px solid var(--ink);
+}

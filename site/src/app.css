@@ -21,4 +21,12 @@
 h1 { margin: 0; font-size: 2.7rem; font-style: italic; font-weight: 400; line-height: 1.05; text-align: center }
 h1 small { display: block; color: inherit; font-size: .8rem; font-style: normal; letter-spacing: .28em; text-transform: uppercase }
 
-.plates { display: grid; gap: 1.1rem; align-content: start; padding: 1rem 0 3rem }
+.plates {
+  display: grid;
+  grid-template-columns: minmax(0, 4fr) minmax(0, 3fr);
+  gap: 1.1rem;
+  align-content: start;
+  padding: 1rem 0 3rem;
+}
+
+.spread { grid-column: 1 / -1 }

@@ -1,14 +1,17 @@
+import ./plates/journeys { JourneysPlate }
 import ./plates/loaves { LoavesPlate }
-import ./rules/night { Night }
-import ./rules/settings { Settings }
+import ./controls { Controls }
+import ./state/bakery
 
 view Page() {
   <div class="guide light">
     <header class="margin">
       <h1><small>"A Field Guide to "</small>"Waiting"</h1>
+      <Controls/>
     </header>
     <main class="plates">
-      <LoavesPlate night={Night(Settings {})}/>
+      <JourneysPlate night={bakery.tonight}/>
+      <div class="spread"><LoavesPlate night={bakery.tonight}/></div>
     </main>
   </div>
 }

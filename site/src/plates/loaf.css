@@ -6,3 +6,4 @@
 .seam { stroke: #b9ab8c; stroke-width: 3 }
 .holes { fill: #c9a66b; stroke: #6b4c28; stroke-width: .45 }
 .cavern { fill: #6e5133; stroke-width: .8 }
+.whole { stroke-width: 4 }

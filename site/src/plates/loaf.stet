@@ -13,6 +13,17 @@ pub view PerchedLoaf(loaf: Loaf) {
   </svg>
 }
 
+// A loaf that's seen from far off, and hasn't been cut.
+pub view WholeLoaf(loaf: Loaf) {
+  live skin = crust(loaf)
+
+  <path
+    class="whole"
+    d={smooth_loop(outline(loaf))}
+    fill="hsl({@skin.hue} {@skin.saturation}% {@skin.lightness}%)"
+  />
+}
+
 view Branch() {
   <path class="wood" d="M-70 3Q-40-2-4 0T56 0Q72 1 90 3V7Q70 5 56 5T-4 6T-70 7Z"/>
   <path class="fine" d="M-58 4l18-1M-24 3h26M20 4l22-1M62 3l16 1M44 5q6 7 15 8M-44 5q-3 4-8 6"/>

@@ -72,3 +72,9 @@ pub fn Journey.longest_stay(self) -> Stay {
 
   @rising().max_by(stay => stay.minutes()) else panic("the dough took no time to cross")
 }
+
+// The dough as it stands at some minute, which is the loaf that it would make if baked at once.
+pub fn Journey.dough_at(self, minute: Minute) -> Loaf {
+  so_far = @stays.filter(stay => stay.from <= minute)
+  bake(so_far.filter_map(stay => Stay { ..stay, until: min(stay.until, minute) }.spell()))
+}

@@ -26,3 +26,9 @@ test "a tray that never waited lingered longest on the plank, and not in the ove
   expect waiting_until(30).longest_stay().place == :plank
   expect waiting_until(30).rising().map(stay => stay.place) == [:hoist, :plank, :flue]
 }
+
+test "the dough swells from the mixer to the oven, and no further" {
+  journey = waiting_until(102)
+  expect [0, 27, 28, 40].map(minute => journey.dough_at(minute).gas) == [0, 0, 900, 2700 + 5290]
+  expect journey.dough_at(each(129, 600)) == journey.loaf
+}

@@ -114,3 +114,10 @@ pub fn Night.as_mixed(self) -> List<Journey> { @journeys.sorted_by(journey => jo
 pub fn Night.count(self, family: Family) -> Int {
   @journeys.count(journey => identify(journey.loaf).family == family)
 }
+
+// A night lasts until six in the morning, or until the hour after its last loaf if that's later.
+pub fn Night.length(self) -> Int { max(480, (@last_baked() / 60 + 1) * 60) }
+
+pub fn Night.longest_wait(self) -> Int {
+  @journeys.map(journey => journey.tray.wait()).max() else panic("a night has no trays")
+}

@@ -10,7 +10,7 @@ pub type Hands = Int where 1 <= it <= 6
 // How many degrees colder it is than the mildest night.
 pub type Chill = Int where 0 <= it <= 24
 
-pub type Seed = Int where 1 <= it <= 999, "Seeds run from 1 to 999."
+pub type Seed = Int where 1 <= it <= 999
 
 pub table Order | label: Str {
   oldest_first  | "Oldest first"

@@ -1,0 +1,110 @@
+// The sliders and switches that set up a night.
+import ./rules/settings { Lane, Order, Seed, Settings }
+import ./state/bakery
+import ./words { degrees }
+
+pub view Controls() {
+  <section class="controls" aria-label="Tonight’s arrangements">
+    <Sliders settings={bakery.settings} on.arrange={bakery.arrange(value)}/>
+    <Switches settings={bakery.settings} on.arrange={bakery.arrange(value)}/>
+    <SeedField settings={bakery.settings} on.arrange={bakery.arrange(value)}/>
+  </section>
+}
+
+view Sliders(settings: Settings, on.arrange: Settings) {
+  <div class="sliders">
+    // A brisker pace is fewer minutes, so they're negated to put it on the right.
+    <Slider
+      label="Pace of mixing"
+      reading="{settings.pace} min a tray"
+      low={-18}
+      high={-8}
+      at={-settings.pace}
+      on.slide={on.arrange(Settings { ..settings, pace: -value })}
+    />
+    <Slider
+      label="Number of hands"
+      reading={settings.hands.with_noun("baker", "bakers")}
+      low={1}
+      high={6}
+      at={settings.hands}
+      on.slide={on.arrange(Settings { ..settings, hands: value })}
+    />
+    <Slider
+      label="Chill of the night"
+      reading={degrees(settings.night_air())}
+      low={0}
+      high={24}
+      at={settings.chill}
+      on.slide={on.arrange(Settings { ..settings, chill: value })}
+    />
+  </div>
+}
+
+view Slider(label: Str, reading: Str, low: Int, high: Int, at: Int, on.slide: Int) {
+  <label class="slider">
+    <span>{label}</span>
+    <span class="reading">{reading}</span>
+    <input
+      type="range"
+      aria-label={label}
+      aria-valuetext={reading}
+      min={low}
+      max={high}
+      value={at}
+      on.input={on.slide(value)}
+    />
+  </label>
+}
+
+view Switches(settings: Settings, on.arrange: Settings) {
+  <div class="choice" role="group" aria-label="Which tray is taken">
+    <span>"Take"</span>
+    for order in Order.all {
+      <button
+        aria-pressed={order == settings.order}
+        on.click={on.arrange(Settings { ..settings, order })}
+      >
+        {order.label}
+      </button>
+    }
+  </div>
+  <div class="choice" role="group" aria-label="The state of the lane">
+    <span>"Lane"</span>
+    for lane in Lane.all {
+      <button
+        aria-pressed={lane == settings.lane}
+        on.click={on.arrange(Settings { ..settings, lane })}
+      >
+        {lane.label}
+      </button>
+    }
+  </div>
+}
+
+view SeedField(settings: Settings, on.arrange: Settings) {
+  var is_refused = false
+
+  fn enter(typed: Str) {
+    @is_refused = true
+    seed = parse_seed(typed) else return
+    @is_refused = false
+    on.arrange(Settings { ..settings, seed })
+  }
+
+  fn draw() {
+    @is_refused = false
+    bakery.draw_seed()
+  }
+
+  <div class="choice">
+    <label for="seed">"Seed"</label>
+    <input id="seed" inputmode="numeric" value="{settings.seed}" on.change={enter(value)}/>
+    <button on.click={draw()}>"Another night"</button>
+  </div>
+  if @is_refused {
+    <p class="refusal" role="alert">"Seeds run from 1 to 999."</p>
+  }
+}
+
+fn parse_seed(typed: Str) -> Seed? { Seed.of(try typed.trim().to_int()) }

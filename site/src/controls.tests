@@ -1,0 +1,33 @@
+import test_tabs { css }
+import ./helpers { open_steady_night, text_of }
+
+with test_tabs
+
+test "each slider says where it stands, and changes the bread" {
+  tab = open_steady_night()
+  expect text_of(tab, ".reading") == "12 min a tray | 4 bakers | 8 °C"
+  tab.type("Number of hands", "3")
+  expect text_of(tab, ".census") == "Seen this morning: 8 good, 16 overblown."
+  tab.type("Chill of the night", "22")
+  expect text_of(tab, ".census") == "Seen this morning: 7 hurried, 17 good."
+  tab.type("Pace of mixing", "-18")
+  expect text_of(tab, ".census") == "Seen this morning: 24 hurried."
+  expect text_of(tab, ".reading") == "18 min a tray | 3 bakers | −4 °C"
+}
+
+test "a switch stays down when it's pressed twice" {
+  tab = open_steady_night()
+  tab.click("Newest first")
+  tab.double_click("Reopened")
+  expect text_of(tab, ".choice [aria-pressed=true]") == "Newest first | Reopened"
+  expect tab.texts(css(".flock .name")).count(name => name.ends_with("Lesser Doorstop")) == 24
+}
+
+test "a seed that's out of range is refused, and the night stays as it was" {
+  tab = open_steady_night()
+  names = text_of(tab, ".flock .name")
+  tab.type("Seed", each("0", "1000", "owl", ""))
+  tab.press("tab")
+  expect text_of(tab, ".flock .name") == names
+  expect tab.is_visible("Seeds run from 1 to 999.") and tab.value("Seed") == "1"
+}

@@ -1,0 +1,10 @@
+import test_tabs { BrowserTab, css, open_blank_tab }
+
+// Opens the guide on a steady night, with 12 minutes a tray, 4 bakers, 8 °C and seed 1.
+pub fn open_steady_night() -> BrowserTab {
+  tab = open_blank_tab()
+  tab.visit("/")
+  tab
+}
+
+pub fn text_of(tab: BrowserTab, selector: Str) -> Text { tab.texts(css(selector)).join(" | ") }

@@ -1,0 +1,25 @@
+.chart { margin-block: auto }
+.hour-line { stroke: var(--rule); stroke-width: .6; stroke-dasharray: 1 2.5 }
+.hour { font-size: 12px; font-style: italic }
+.chart .tray-number { font-size: 10.5px; text-anchor: end }
+.stay { fill: var(--tint); stroke-width: .5 }
+.pause { fill: var(--plate); stroke-width: .7 }
+
+.legend {
+  display: flex;
+  flex-wrap: wrap;
+  gap: 0 .55rem;
+  justify-content: center;
+  margin: 0;
+  padding: 0;
+  font-size: .82rem;
+  font-style: italic;
+  line-height: 1.2;
+  list-style: none;
+}
+
+.legend li { margin: 0 }
+.legend .dot { width: .45rem; height: .45rem; border-radius: 50% }
+
+.waits { display: flex; gap: 1.5rem; justify-content: center; margin: 0; line-height: 1.2 }
+.waits b { color: var(--madder); font-size: 1.15rem; font-weight: 600 }

@@ -1,0 +1,101 @@
+// Plate II, which has a ribbon for each tray that thickens as its dough rises.
+import ../drawing/geometry { Point, ramp }
+import ../rules/hesitations { Hesitation }
+import ../rules/journey { Journey, Stay }
+import ../rules/night { Night }
+import ../rules/places { Place }
+import ../words { average_wait, hour_name }
+import ./loaf { WholeLoaf }
+import ./plate { Plate }
+
+// The hours run across this part of the chart.
+const left = 22.0
+const width = 408.0
+
+pub view JourneysPlate(night: Night) {
+  <Plate numeral="II" title="The Trays on Passage">
+    <Chart night={night}/>
+    <Legend night={night}/>
+    <p class="waits">
+      <span>"Average wait " <b>{average_wait(night)}</b></span>
+      <span>"Longest " <b>"{night.longest_wait()} min"</b></span>
+    </p>
+  </Plate>
+}
+
+view Chart(night: Night) {
+  live scale = width / F64(night.length())
+
+  <svg
+    class="engraving chart"
+    viewBox="0 0 460 332"
+    role="img"
+    aria-label="Each tray’s journey through the hours"
+  >
+    for minute in 0..=night.length() by 60 {
+      x = left + F64(minute) * @scale
+      <path class="hour-line" d="M{x} 16V330"/>
+      <text class="hour" x={x} y="11">{hour_name(minute)}</text>
+    }
+    for journey in night.as_mixed() key journey.number() {
+      <Ribbon journey={journey} scale={@scale}/>
+    }
+  </svg>
+}
+
+view Ribbon(journey: Journey, scale: F64) {
+  <g
+    class="ribbon"
+    data-tray={journey.number()}
+    transform="translate({left} {11 + 13 * journey.number()})"
+  >
+    <text class="tray-number" x="-6" y="3.5">{journey.number()}</text>
+    for stay in journey.stays.filter(is_charted) key stay.place {
+      <path class="stay tint-{stay.place.name}" d={band(journey, stay, scale)}/>
+    }
+    tray = journey.tray
+    <Pause
+      hesitation={tray.batch.hesitation}
+      x={F64(tray.batch.begun + tray.batch.mixed) / 2.0 * scale}
+    />
+    <Pause
+      hesitation={tray.turn.hesitation}
+      x={F64(tray.turn.taken + tray.turn.landed) / 2.0 * scale}
+    />
+    <g transform="translate({F64(journey.baked()) * scale + 13.0} 5) scale(.15)">
+      <WholeLoaf loaf={journey.loaf}/>
+    </g>
+  </g>
+}
+
+view Pause(hesitation: Hesitation, x: F64) {
+  if hesitation != :steady {
+    <circle class="pause" cx={x} r={1.3 + 0.25 * F64(hesitation.minutes)}>
+      <title>{hesitation.cause}</title>
+    </circle>
+  }
+}
+
+view Legend(night: Night) {
+  live visited =
+    night.journeys.flat_map(journey => journey.stays.filter(is_charted)).map(stay => stay.place)
+
+  <ul class="legend">
+    for place in Place.all.filter(place => @visited.has(place)) {
+      <li><i class="swatch tint-{place.name}"></i>{place.name}</li>
+    }
+    <li><i class="swatch dot"></i>"a hesitation"</li>
+  </ul>
+}
+
+fn is_charted(stay: Stay) -> Bool { stay.minutes() > 0 and stay.place is not :stack | :shelf }
+
+fn band(journey: Journey, stay: Stay, scale: F64) -> Text {
+  start = Point(F64(stay.from) * scale, half_thickness(journey, stay.from))
+  end = Point(F64(stay.until) * scale, half_thickness(journey, stay.until))
+  "M{start.svg()}L{end.svg()}L{Point(end.x, -end.y).svg()}L{Point(start.x, -start.y).svg()}Z"
+}
+
+fn half_thickness(journey: Journey, minute: Int) -> F64 {
+  1.2 + 4.8 * ramp(F64(journey.dough_at(minute).rise()), 0.0, 200.0)
+}

@@ -1,0 +1,53 @@
+import test_tabs { css }
+import ../helpers { open_steady_night, text_of }
+
+with test_tabs
+
+test "the hours run from ten at night, and stretch to hold a slow night" {
+  tab = open_steady_night()
+  expect text_of(tab, ".hour") == "10 pm | 11 | midnight | 1 | 2 | 3 | 4 | 5 | 6 am"
+
+  // With three bakers, the last loaf is out after 90 + 24 × 15 + 38 + 12 + 24 minutes, at 6:44.
+  tab.type("Number of hands", "3")
+  expect text_of(tab, ".hour").ends_with("5 | 6 am | 7")
+}
+
+test "a ribbon is as long as its stay, and thickens with the dough" {
+  tab = open_steady_night()
+
+  // Tray 1 waits from minute 17 to minute 90, at 0.85 a minute, and rises from 4% to 64%.
+  expect tab.attribute(css(".ribbon[data-tray='1'] .tint-window"), "d")
+    == "M14.4 1.3L76.5 2.7L76.5 -2.7L14.4 -1.3Z"
+  expect tab.count(css(".ribbon")) == 24
+  expect tab.count(css(".pause")) == 16 + 12
+}
+
+test "newest first leaves the average wait alone, and stretches the longest" {
+  tab = open_steady_night()
+
+  // Tray 7 comes at minute 7 × 12 + 6 + 3, and goes at 90 + 6 × 12 + 11.
+  expect text_of(tab, ".waits b") == "71.8 min | 80 min"
+  tab.click("Newest first")
+
+  // Tray 1 comes at minute 17, and is the last to go, at 90 + 23 × 12 + 38.
+  expect text_of(tab, ".waits b") == "71.8 min | 387 min"
+}
+
+test "the legend has just the places that tonight's trays pass through" {
+  tab = open_steady_night()
+  expect text_of(tab, ".legend li") == "mixer | hoist | window | plank | flue | oven | a hesitation"
+  tab.click("Reopened")
+  expect text_of(tab, ".legend li") == "mixer | passage | lane | hearth | oven | a hesitation"
+  expect text_of(tab, ".waits b") == "0.0 min | 0 min"
+}
+
+test "going back to a seed brings back its night" {
+  tab = open_steady_night()
+  first = text_of(tab, ".waits b, .flock .name")
+  tab.click("Another night")
+  expect tab.value("Seed") != "1" and text_of(tab, ".waits b, .flock .name") != first
+  tab.type("Seed", "1")
+  tab.press("enter")
+  expect text_of(tab, ".waits b, .flock .name") == first
+  expect tab.count(css(".pause")) == 16 + 12
+}

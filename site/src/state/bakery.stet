@@ -1,0 +1,14 @@
+// The night that's on show. Only its settings are stored, so no plate can fall out of step.
+import ../rules/night { Night }
+import ../rules/settings { Settings }
+
+pub var settings = Settings {}
+
+pub live tonight = Night(@settings)
+
+pub fn arrange(wanted: Settings) { @settings = wanted }
+
+// Draws any seed but the present one.
+pub fn draw_seed() {
+  @settings.seed = (@settings.seed + Random.below(998)) % 999 + 1
+}

@@ -1,0 +1,23 @@
+// How the guide writes its numbers.
+import ./rules/night { Night }
+
+pub fn degrees(celsius: Int) -> Text { "{celsius} °C".replace("-", "−") }
+
+expect degrees(-6) == "−6 °C"
+
+pub fn average_wait(night: Night) -> Text {
+  "{(F64(night.total_wait()) / F64(night.journeys.size)).to_fixed(1)} min"
+}
+
+// The night begins at ten in the evening.
+fn hour_of_day(minute: Int) -> Int { (22 + minute / 60) % 24 }
+
+pub fn hour_name(minute: Int) -> Text {
+  match hour_of_day(minute) {
+    22 => "10 pm"
+    0 => "midnight"
+    6 => "6 am"
+    12 => "noon"
+    hour => "{hour % 12}"
+  }
+}
