@@ -1,4 +1,5 @@
 import ./plates/journeys { JourneysPlate }
+import ./plates/lane { LanePlate }
 import ./plates/loaves { LoavesPlate }
 import ./controls { Controls }
 import ./state/bakery
@@ -10,6 +11,7 @@ view Page() {
       <Controls/>
     </header>
     <main class="plates">
+      <LanePlate night={bakery.tonight}/>
       <JourneysPlate night={bakery.tonight}/>
       <div class="spread"><LoavesPlate night={bakery.tonight}/></div>
     </main>

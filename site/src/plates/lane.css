@@ -1,0 +1,1 @@
+.scene { outline: 1px solid var(--ink) }

@@ -1,0 +1,28 @@
+// Plate I, which shows the lane at one minute of the night.
+import ../rules/night { Night }
+import ../scene/frost { Haze, Snow }
+import ../scene/ground { Ground }
+import ../scene/hatching { Hatching }
+import ../scene/houses { Houses }
+import ../scene/sky { Sky }
+import ./plate { Plate }
+
+pub view LanePlate(night: Night) {
+  live is_dug_up = night.settings.lane == :dug_up
+
+  <Plate numeral="I" title="The Lane, and Its Inhabitants">
+    <svg
+      class="engraving scene"
+      viewBox="0 0 800 490"
+      role="img"
+      aria-label="The lane between the mixing room and the ovens"
+    >
+      <Hatching/>
+      <Sky minute={0}/>
+      <Haze air={night.settings.night_air()}/>
+      <Ground is_dug_up={@is_dug_up}/>
+      <Houses is_dug_up={@is_dug_up}/>
+      <Snow air={night.settings.night_air()}/>
+    </svg>
+  </Plate>
+}
