@@ -1,9 +1,9 @@
-import test_tabs { BrowserTab, css, open_blank_tab }
+import test_tabs { BrowserTab, css, open_tab }
 
 // Opens the guide on a steady night, with 12 minutes a tray, 4 bakers, 8 °C and seed 1.
 pub fn open_steady_night() -> BrowserTab {
-  tab = open_blank_tab()
-  tab.visit("/")
+  tab = open_tab("/")
+  tab.click("Pause")
   tab
 }
 

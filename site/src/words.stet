@@ -21,3 +21,10 @@ pub fn hour_name(minute: Int) -> Text {
     hour => "{hour % 12}"
   }
 }
+
+pub fn time_of_day(minute: Int) -> Text {
+  hour = hour_of_day(minute)
+  "{(hour + 11) % 12 + 1}:{(minute % 60).zero_pad(2)} {if hour < 12 { "am" } else { "pm" }}"
+}
+
+expect [0, 119, 120, 185].map(time_of_day) == ["10:00 pm", "11:59 pm", "12:00 am", "1:05 am"]

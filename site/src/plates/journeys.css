@@ -3,6 +3,7 @@
 .hour { font-size: 12px; font-style: italic }
 .chart .tray-number { font-size: 10.5px; text-anchor: end }
 .stay { fill: var(--tint); stroke-width: .5 }
+.now { fill: var(--madder); stroke: var(--madder); pointer-events: none }
 .pause { fill: var(--plate); stroke-width: .7 }
 
 .legend {

@@ -4,6 +4,7 @@ import ../rules/hesitations { Hesitation }
 import ../rules/journey { Journey, Stay }
 import ../rules/night { Night }
 import ../rules/places { Place }
+import ../state/clock
 import ../words { average_wait, hour_name }
 import ./loaf { WholeLoaf }
 import ./plate { Plate }
@@ -40,6 +41,11 @@ view Chart(night: Night) {
     for journey in night.as_mixed() key journey.number() {
       <Ribbon journey={journey} scale={@scale}/>
     }
+    <path
+      class="now"
+      d="M0 330V19l-3-5h6l-3 5"
+      transform="translate({(left + clock.now * @scale).to_fixed(1)})"
+    />
   </svg>
 }
 

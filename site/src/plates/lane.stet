@@ -5,7 +5,9 @@ import ../scene/ground { Ground }
 import ../scene/hatching { Hatching }
 import ../scene/houses { Houses }
 import ../scene/sky { Sky }
+import ../state/clock
 import ./plate { Plate }
+import ./timepiece { Timepiece }
 
 pub view LanePlate(night: Night) {
   live is_dug_up = night.settings.lane == :dug_up
@@ -18,11 +20,12 @@ pub view LanePlate(night: Night) {
       aria-label="The lane between the mixing room and the ovens"
     >
       <Hatching/>
-      <Sky minute={0}/>
+      <Sky minute={clock.minute}/>
       <Haze air={night.settings.night_air()}/>
       <Ground is_dug_up={@is_dug_up}/>
       <Houses is_dug_up={@is_dug_up}/>
       <Snow air={night.settings.night_air()}/>
     </svg>
+    <Timepiece length={night.length()}/>
   </Plate>
 }
