@@ -58,16 +58,11 @@ view Ribbon(journey: Journey, scale: F64) {
     <text class="tray-number" x="-6" y="3.5">{journey.number()}</text>
     for stay in journey.stays.filter(is_charted) key stay.place {
       <path class="stay tint-{stay.place.name}" d={band(journey, stay, scale)}/>
+      <Pause
+        hesitation={journey.hesitation_in(stay.place)}
+        x={F64(stay.from + stay.until) / 2.0 * scale}
+      />
     }
-    tray = journey.tray
-    <Pause
-      hesitation={tray.batch.hesitation}
-      x={F64(tray.batch.begun + tray.batch.mixed) / 2.0 * scale}
-    />
-    <Pause
-      hesitation={tray.turn.hesitation}
-      x={F64(tray.turn.taken + tray.turn.landed) / 2.0 * scale}
-    />
     <g transform="translate({F64(journey.baked()) * scale + 13.0} 5) scale(.15)">
       <WholeLoaf loaf={journey.loaf}/>
     </g>

@@ -15,7 +15,7 @@ test "the hours run from ten at night, and stretch to hold a slow night" {
 test "a ribbon is as long as its stay, and thickens with the dough" {
   tab = open_steady_night()
 
-  // Tray 1 waits from minute 17 to minute 90, at 0.85 a minute, and rises from 4% to 64%.
+  // Tray 1 waits from minute 17 to minute 90, at 0.85 a minute, and rises from 4% to 63%.
   expect tab.attribute(css(".ribbon[data-tray='1'] .tint-window"), "d")
     == "M14.4 1.3L76.5 2.7L76.5 -2.7L14.4 -1.3Z"
   expect tab.count(css(".ribbon")) == 24

@@ -5,6 +5,7 @@ import ../scene/ground { Ground }
 import ../scene/hatching { Hatching }
 import ../scene/houses { Houses }
 import ../scene/sky { Sky }
+import ../scene/trays { Trays }
 import ../state/clock
 import ./plate { Plate }
 import ./timepiece { Timepiece }
@@ -25,6 +26,7 @@ pub view LanePlate(night: Night) {
       <Ground is_dug_up={@is_dug_up}/>
       <Houses is_dug_up={@is_dug_up}/>
       <Snow air={night.settings.night_air()}/>
+      <Trays night={night}/>
     </svg>
     <Timepiece length={night.length()}/>
   </Plate>

@@ -17,3 +17,31 @@ test "it snows from freezing point down" {
   tab.type("Chill of the night", "18")
   expect tab.count(css(".snow")) == 1
 }
+
+test "every tray is somewhere at twenty past midnight" {
+  tab = open_steady_night()
+  tab.type("Time of night", "140")
+
+  // Tray 1 was baked at minute 138, tray 4 was taken at 133, and tray 11 was begun at 131.
+  places = ["shelf", "oven", "flue", "plank", "window", "mixer", "stack"]
+  expect places.map(place => tab.count(css(".tray[data-place={place}]"))) == [1, 1, 1, 1, 6, 1, 13]
+  expect tab.attribute(css(".tray[data-place=plank]"), "data-tray") == "4"
+  tab.click("Newest first")
+  expect tab.attribute(css(".tray[data-place=plank]"), "data-tray") == "9"
+}
+
+test "dough swells in its pigeonhole" {
+  tab = open_steady_night()
+  tab.type("Time of night", "89")
+
+  // By now, tray 1 has risen (3 × 900 + 72 × 529) / 640, or 63%.
+  expect tab.attribute(css(".tray[data-tray='1']"), "transform") == "translate(79.0 183.0)"
+  expect tab.attribute(css(".tray[data-tray='1'] .dough"), "d") == "M-9 0C-13.3-16.4 13.3-16.4 9 0Z"
+}
+
+test "by morning, even the slowest night has every loaf on the shelf" {
+  tab = open_steady_night()
+  tab.type("Number of hands", "1")
+  tab.type("Time of night", "720")
+  expect tab.count(css(".tray[data-place=shelf] .whole")) == 24
+}

@@ -1,5 +1,6 @@
 // One tray's night, as a run of stays with no gap between them and no overlap.
 import ./dough { Celsius, Loaf, Minutes, Spell, bake }
+import ./hesitations { Hesitation }
 import ./places { Place, Route }
 import ./queue { Minute, Tray }
 
@@ -77,4 +78,12 @@ pub fn Journey.longest_stay(self) -> Stay {
 pub fn Journey.dough_at(self, minute: Minute) -> Loaf {
   so_far = @stays.filter(stay => stay.from <= minute)
   bake(so_far.filter_map(stay => Stay { ..stay, until: min(stay.until, minute) }.spell()))
+}
+
+pub fn Journey.hesitation_in(self, place: Place) -> Hesitation {
+  match place {
+    :mixer => @tray.batch.hesitation
+    :plank | :lane => @tray.turn.hesitation
+    else => :steady
+  }
 }

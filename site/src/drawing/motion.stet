@@ -1,0 +1,64 @@
+// Where each tray is drawn on Plate I. The rules count whole minutes, and this fills in between.
+import ../rules/hesitations { Hesitation }
+import ../rules/journey { Journey, Stay }
+import ../rules/places { Place }
+import ../rules/queue { Tray }
+import ./geometry { Point, ramp }
+
+// How far through a job someone is, from 0 to 1, and whether they've stopped for the moment.
+pub data Effort { done: F64, is_hesitating: Bool }
+
+// A hesitation comes in the middle of its job, where Plate II marks it.
+pub fn effort(stay: Stay, hesitation: Hesitation, now: F64) -> Effort {
+  half = F64(stay.minutes() - hesitation.minutes) / 2.0
+  (from, until) = (F64(stay.from), F64(stay.until))
+  Effort {
+    done: (ramp(now, from, from + half) + ramp(now, until - half, until)) / 2.0,
+    is_hesitating: from + half <= now < until - half,
+  }
+}
+
+// This share of a move is spent in lifting the tray from where it was.
+pub const lifting = 0.2
+
+pub fn whole_minute(now: F64) -> Int { now.floor().to_int_clamped(0, 1439) }
+
+pub fn position(journey: Journey, now: F64) -> Point {
+  stay = journey.stay_at(whole_minute(now))
+  (start, end) = track(stay.place, journey.tray)
+  if stay.from == 0 { return start }
+
+  before = track(journey.stay_at(stay.from - 1).place, journey.tray).1
+  if start == end {
+    return before.toward(start, ramp(now, F64(stay.from), F64(stay.from + 1)))
+  }
+
+  done = effort(stay, journey.hesitation_in(stay.place), now).done
+  before.toward(start, ramp(done, 0.0, lifting)).toward(end, ramp(done, lifting, 1.0))
+}
+
+// Where a tray enters a place and where it leaves, which are the same if it stands still there.
+pub fn track(place: Place, tray: Tray) -> (Point, Point) {
+  number = tray.batch.number
+  match place {
+    :stack => standing(218.0, 350.0 + 3.2 * F64(number))
+    :mixer => standing(163.0, 395.0)
+    :hoist => (Point(41.0, 400.0), Point(41.0, 270.0))
+    :window | :rack => pigeonhole(79, 30, number - 1)
+    :plank => (Point(256.0, 238.0), Point(550.0, 238.0))
+    :flue => (Point(572.0, 238.0), Point(572.0, 400.0))
+    :passage => (Point(175.0, 395.0), Point(256.0, 398.0))
+    :doorstep => standing(256.0, 398.0)
+    :lane => (Point(256.0, 398.0), Point(550.0, 398.0))
+    :hearth => (Point(550.0, 398.0), Point(600.0, 400.0))
+    :oven =>
+      standing(F64(643 + 34 * (tray.turn.number % 2)), F64(376 + 27 * (tray.turn.number / 2 % 2)))
+    :shelf => pigeonhole(633, 26, number - 1)
+  }
+}
+
+fn standing(x: F64, y: F64) -> (Point, Point) { (Point(x, y), Point(x, y)) }
+
+fn pigeonhole(left: Int, pitch: Int, index: Int) -> (Point, Point) {
+  standing(F64(left + pitch * (index % 6)), F64(183 + 32 * (index / 6)))
+}
