@@ -32,7 +32,7 @@ pub fn scatter(index: Int) -> Point {
   )
 }
 
-fn fraction(value: F64) -> F64 { value - value.floor() }
+pub fn fraction(value: F64) -> F64 { value - value.floor() }
 
 // A closed curve that passes smoothly through every point.
 pub fn smooth_loop(points: [Point]) -> Text {

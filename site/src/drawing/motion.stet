@@ -1,25 +1,34 @@
 // Where each tray is drawn on Plate I. The rules count whole minutes, and this fills in between.
 import ../rules/hesitations { Hesitation }
 import ../rules/journey { Journey, Stay }
+import ../rules/night { Night }
 import ../rules/places { Place }
 import ../rules/queue { Tray }
-import ./geometry { Point, ramp }
+import ./geometry { Point, fraction, ramp }
 
 // How far through a job someone is, from 0 to 1, and whether they've stopped for the moment.
-pub data Effort { done: F64, is_hesitating: Bool }
+pub data Job { done: F64, hesitation: Hesitation, is_paused: Bool }
 
 // A hesitation comes in the middle of its job, where Plate II marks it.
-pub fn effort(stay: Stay, hesitation: Hesitation, now: F64) -> Effort {
+fn Job.new(stay: Stay, hesitation: Hesitation, now: F64) -> Job {
   half = F64(stay.minutes() - hesitation.minutes) / 2.0
   (from, until) = (F64(stay.from), F64(stay.until))
-  Effort {
+  Job {
     done: (ramp(now, from, from + half) + ramp(now, until - half, until)) / 2.0,
-    is_hesitating: from + half <= now < until - half,
+    hesitation,
+    is_paused: from + half <= now < until - half,
   }
 }
 
+// The job that's in hand at the mixer or the crossing, each of which takes one tray at a time.
+pub fn job_in(night: Night, place: Place, now: F64) -> Job? {
+  minute = whole_minute(now)
+  journey = try night.journeys.first_where(one => one.stay_at(minute).place == place)
+  Job(journey.stay_at(minute), journey.hesitation_in(place), now)
+}
+
 // This share of a move is spent in lifting the tray from where it was.
-pub const lifting = 0.2
+const lifting = 0.2
 
 pub fn whole_minute(now: F64) -> Int { now.floor().to_int_clamped(0, 1439) }
 
@@ -33,19 +42,19 @@ pub fn position(journey: Journey, now: F64) -> Point {
     return before.toward(start, ramp(now, F64(stay.from), F64(stay.from + 1)))
   }
 
-  done = effort(stay, journey.hesitation_in(stay.place), now).done
+  done = Job(stay, journey.hesitation_in(stay.place), now).done
   before.toward(start, ramp(done, 0.0, lifting)).toward(end, ramp(done, lifting, 1.0))
 }
 
 // Where a tray enters a place and where it leaves, which are the same if it stands still there.
-pub fn track(place: Place, tray: Tray) -> (Point, Point) {
+fn track(place: Place, tray: Tray) -> (Point, Point) {
   number = tray.batch.number
   match place {
     :stack => standing(218.0, 350.0 + 3.2 * F64(number))
     :mixer => standing(163.0, 395.0)
     :hoist => (Point(41.0, 400.0), Point(41.0, 270.0))
     :window | :rack => pigeonhole(79, 30, number - 1)
-    :plank => (Point(256.0, 238.0), Point(550.0, 238.0))
+    :plank => (Point(275.0, 238.0), Point(556.0, 238.0))
     :flue => (Point(572.0, 238.0), Point(572.0, 400.0))
     :passage => (Point(175.0, 395.0), Point(256.0, 398.0))
     :doorstep => standing(256.0, 398.0)
@@ -61,4 +70,15 @@ fn standing(x: F64, y: F64) -> (Point, Point) { (Point(x, y), Point(x, y)) }
 
 fn pigeonhole(left: Int, pitch: Int, index: Int) -> (Point, Point) {
   standing(F64(left + pitch * (index % 6)), F64(183 + 32 * (index / 6)))
+}
+
+// How far across the lane a baker is, from 0 to 1.
+pub data Carrier { across: F64, has_tray: Bool }
+
+// Each baker carries the tray along one stretch, and has the rest of the turn to stroll back.
+pub fn carrier_at(hand: Int, hands: Int, done: F64) -> Carrier {
+  carrying = (1.0 - lifting) / F64(hands)
+  since_taking = fraction(done - lifting - carrying * F64(hand))
+  along_stretch = min(ramp(since_taking, 0.0, carrying), ramp(since_taking, 1.0, carrying))
+  Carrier { across: (F64(hand) + along_stretch) / F64(hands), has_tray: since_taking < carrying }
 }

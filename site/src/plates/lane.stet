@@ -1,5 +1,6 @@
 // Plate I, which shows the lane at one minute of the night.
 import ../rules/night { Night }
+import ../scene/crew { Crew }
 import ../scene/frost { Haze, Snow }
 import ../scene/ground { Ground }
 import ../scene/hatching { Hatching }
@@ -26,6 +27,7 @@ pub view LanePlate(night: Night) {
       <Ground is_dug_up={@is_dug_up}/>
       <Houses is_dug_up={@is_dug_up}/>
       <Snow air={night.settings.night_air()}/>
+      <Crew night={night}/>
       <Trays night={night}/>
     </svg>
     <Timepiece length={night.length()}/>

@@ -1,5 +1,5 @@
 import test_tabs { css }
-import ../helpers { open_steady_night }
+import ../helpers { open_steady_night, text_of }
 
 with test_tabs
 
@@ -44,4 +44,32 @@ test "by morning, even the slowest night has every loaf on the shelf" {
   tab.type("Number of hands", "1")
   tab.type("Time of night", "720")
   expect tab.count(css(".tray[data-place=shelf] .whole")) == 24
+}
+
+test "there are as many carriers as hands, before and after the road-menders go" {
+  tab = open_steady_night()
+  tab.type("Number of hands", "5")
+  tab.type("Time of night", "89")
+  expect (tab.count(css(".carrier")), tab.count(css(".mender"))) == (5, 2)
+  tab.type("Time of night", "90")
+  expect (tab.count(css(".carrier")), tab.count(css(".mender"))) == (5, 0)
+}
+
+test "a seed brings back the same hesitations at the same minutes" {
+  tab = open_steady_night()
+  for _ in 0..2 {
+    for (minute, aside) in [
+      (5, ""),
+      (6, "a long yawn"),
+      (110, "a possible owl | a word with the cat"),
+      (123, "a possible owl"),
+    ] {
+      tab.type("Time of night", "{minute}")
+      expect text_of(tab, ".aside") == aside
+    }
+
+    tab.click("Another night")
+    tab.type("Seed", "1")
+    tab.press("enter")
+  }
 }

@@ -1,4 +1,5 @@
 // The time of night that the plates are showing.
+import ../drawing/motion { whole_minute }
 import ./bakery
 
 const minutes_a_second = 4.0
@@ -13,7 +14,7 @@ live end = F64(bakery.tonight.length())
 // A slider can shorten the night to less than the time that has gone by.
 pub live now = min(@elapsed, @end)
 
-pub live minute = @now.floor().to_int_clamped(0, 1439)
+pub live minute = whole_minute(@now)
 
 pub live is_over = @now == @end
 
