@@ -33,7 +33,7 @@ html, body, .light { background: var(--paper); color: var(--ink) }
 .engraving .wood { fill: #b8976a; stroke-width: .8 }
 .engraving .leaf { fill: #9aa873; stroke-width: .6 }
 
-button, input:not([type="range"]) {
+:where(button:not(.plain), input:not([type="range"])) {
   height: auto;
   min-height: 1.9rem;
   padding: .1rem .7rem;
@@ -46,8 +46,8 @@ button, input:not([type="range"]) {
   box-shadow: none;
 }
 
-button:hover:enabled { background: #fffaec; border-color: var(--ink) }
-button[aria-pressed="true"]:enabled { color: var(--plate); background: var(--ink); border-color: var(--ink) }
+button:where(:not(.plain)):hover:enabled { background: #fffaec; border-color: var(--ink) }
+button[aria-pressed="true"]:not(.plain) { color: var(--plate); background: var(--ink); border-color: var(--ink) }
 button.primary:enabled { color: var(--plate); background: var(--madder); border-color: var(--madder) }
 
 /* A slider is a ruled line with a drop of sealing wax on it. */

@@ -3,9 +3,10 @@ import ./plates/lane { LanePlate }
 import ./plates/loaves { LoavesPlate }
 import ./controls { Controls }
 import ./state/bakery
+import ./state/specimen
 
 view Page() {
-  <div class="guide light">
+  <div class="guide light" on.keydown.escape={specimen.release()}>
     <header class="margin">
       <h1><small>"A Field Guide to "</small>"Waiting"</h1>
       <Controls/>

@@ -7,11 +7,11 @@ test "each slider says where it stands, and changes the bread" {
   tab = open_steady_night()
   expect text_of(tab, ".reading") == "12 min a tray | 4 bakers | 8 °C"
   tab.type("Number of hands", "3")
-  expect text_of(tab, ".census") == "Seen this morning: 8 good, 16 overblown."
+  expect text_of(tab, ".census li") == "8 good | 16 overblown"
   tab.type("Chill of the night", "22")
-  expect text_of(tab, ".census") == "Seen this morning: 7 hurried, 17 good."
+  expect text_of(tab, ".census li") == "7 hurried | 17 good"
   tab.type("Pace of mixing", "-18")
-  expect text_of(tab, ".census") == "Seen this morning: 24 hurried."
+  expect text_of(tab, ".census li") == "24 hurried"
   expect text_of(tab, ".reading") == "18 min a tray | 3 bakers | −4 °C"
 }
 

@@ -28,3 +28,11 @@ pub fn time_of_day(minute: Int) -> Text {
 }
 
 expect [0, 119, 120, 185].map(time_of_day) == ["10:00 pm", "11:59 pm", "12:00 am", "1:05 am"]
+
+pub fn duration(minutes: Int) -> Text {
+  match (minutes / 60, minutes % 60) {
+    (0, rest) => "{rest} min"
+    (hours, 0) => "{hours} h"
+    (hours, rest) => "{hours} h {rest} min"
+  }
+}

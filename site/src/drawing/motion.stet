@@ -47,7 +47,7 @@ pub fn position(journey: Journey, now: F64) -> Point {
 }
 
 // Where a tray enters a place and where it leaves, which are the same if it stands still there.
-fn track(place: Place, tray: Tray) -> (Point, Point) {
+pub fn track(place: Place, tray: Tray) -> (Point, Point) {
   number = tray.batch.number
   match place {
     :stack => standing(218.0, 350.0 + 3.2 * F64(number))

@@ -2,6 +2,10 @@
 .hour-line { stroke: var(--rule); stroke-width: .6; stroke-dasharray: 1 2.5 }
 .hour { font-size: 12px; font-style: italic }
 .chart .tray-number { font-size: 10.5px; text-anchor: end }
+.ribbon { cursor: pointer }
+.backing { fill: transparent; stroke: none }
+.ribbon:hover .backing, .picked .backing { fill: #e6d3a066 }
+.picked .backing { stroke: var(--madder); stroke-width: .8 }
 .stay { fill: var(--tint); stroke-width: .5 }
 .now { fill: var(--madder); stroke: var(--madder); pointer-events: none }
 .pause { fill: var(--plate); stroke-width: .7 }

@@ -5,6 +5,7 @@ import ../rules/journey { Journey, Stay }
 import ../rules/night { Night }
 import ../rules/places { Place }
 import ../state/clock
+import ../state/specimen
 import ../words { average_wait, hour_name }
 import ./loaf { WholeLoaf }
 import ./plate { Plate }
@@ -52,9 +53,12 @@ view Chart(night: Night) {
 view Ribbon(journey: Journey, scale: F64) {
   <g
     class="ribbon"
+    class.picked={journey.number() == specimen.number}
+    on.click={specimen.touch(journey)}
     data-tray={journey.number()}
     transform="translate({left} {11 + 13 * journey.number()})"
   >
+    <rect class="backing" x="-21" y="-6.5" width="458" height="13"/>
     <text class="tray-number" x="-6" y="3.5">{journey.number()}</text>
     for stay in journey.stays.filter(is_charted) key stay.place {
       <path class="stay tint-{stay.place.name}" d={band(journey, stay, scale)}/>

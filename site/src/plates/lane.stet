@@ -6,8 +6,10 @@ import ../scene/ground { Ground }
 import ../scene/hatching { Hatching }
 import ../scene/houses { Houses }
 import ../scene/sky { Sky }
+import ../scene/trail { Trail }
 import ../scene/trays { Trays }
 import ../state/clock
+import ../state/specimen
 import ./plate { Plate }
 import ./timepiece { Timepiece }
 
@@ -29,6 +31,7 @@ pub view LanePlate(night: Night) {
       <Snow air={night.settings.night_air()}/>
       <Crew night={night}/>
       <Trays night={night}/>
+      if specimen.journey is some(journey) { <Trail journey={journey}/> }
     </svg>
     <Timepiece length={night.length()}/>
   </Plate>

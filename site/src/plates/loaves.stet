@@ -1,29 +1,59 @@
 // Plate III, which has the morning's loaves in the order that they were mixed.
+import icons { Icon }
 import ../rules/journey { Journey }
 import ../rules/night { Night }
 import ../rules/species { Family, identify }
+import ../state/specimen
 import ./loaf { PerchedLoaf }
 import ./plate { Plate }
+import ./specimen_card { SpecimenCard }
 
 pub view LoavesPlate(night: Night) {
   <Plate numeral="III" title="The Morning’s Loaves">
-    <ol class="flock">
-      for journey in night.as_mixed() key journey.number() {
-        <li><Figure journey={journey}/></li>
-      }
-    </ol>
-    <p class="census">{census(night)}</p>
+    <div class="aviary">
+      <ol class="flock">
+        for journey in night.as_mixed() key journey.number() {
+          <li><Figure journey={journey}/></li>
+        }
+      </ol>
+      <div class="remarks" aria-live="polite">
+        if specimen.journey is some(journey) {
+          <SpecimenCard journey={journey} on.close={put_back(journey.number())}/>
+        } else {
+          <Census night={night}/>
+        }
+      </div>
+    </div>
   </Plate>
 }
 
-view Figure(journey: Journey) {
-  <div class="figure">
-    <PerchedLoaf loaf={journey.loaf}/>
-    <span class="name">"{journey.number()}. {identify(journey.loaf).title}"</span>
-  </div>
+fn put_back(number: Int) {
+  specimen.release()
+  Window.focus("loaf-{number}")
 }
 
-fn census(night: Night) -> Text {
-  seen = Family.all.filter(family => night.count(family) > 0)
-  "Seen this morning: {seen.map(family => "{night.count(family)} {family.label}").join(", ")}."
+view Figure(journey: Journey) {
+  <button
+    id="loaf-{journey.number()}"
+    class="figure plain"
+    aria-pressed={journey.number() == specimen.number}
+    on.click={specimen.touch(journey)}
+  >
+    <PerchedLoaf loaf={journey.loaf}/>
+    <span class="name">
+      <span class="numbered">"{journey.number()}. "</span>{identify(journey.loaf).title}
+    </span>
+  </button>
+}
+
+view Census(night: Night) {
+  <div class="census">
+    <h3>"Seen this morning"</h3>
+    <ul>
+      for family in Family.all.filter(one => night.count(one) > 0) {
+        <li><b>{night.count(family)}</b>" {family.label}"</li>
+      }
+    </ul>
+    <p><Icon name={icons.pointer}/>" Touch a loaf to see where it lingered."</p>
+  </div>
 }

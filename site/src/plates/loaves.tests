@@ -7,5 +7,5 @@ test "every loaf is drawn and named" {
   expect tab.count(css(".flock .loaf")) == 24
   expect tab.texts(css(".flock .name"))[..3]
     == ["1. Neat Cottager", "2. Neat Cottager", "3. Morning Goldcrust"]
-  expect tab.texts(css(".census")) == ["Seen this morning: 24 good."]
+  expect tab.texts(css(".census li")) == ["24 good"]
 }

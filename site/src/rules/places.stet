@@ -6,7 +6,7 @@ pub table Place | phrase: Str {
   stack         | "in the stack, empty"
   mixer         | "at the mixer"
   hoist         | "on the hoist"
-  window        | "by the open window"
+  window        | "by the window"
   plank         | "on the plank"
   flue          | "beside the flue"
   rack          | "resting on the rack"

@@ -6,6 +6,7 @@ import ../rules/dough { Loaf }
 import ../rules/journey { Journey }
 import ../rules/night { Night }
 import ../state/clock
+import ../state/specimen
 
 pub view Trays(night: Night) {
   for journey in night.as_mixed() key journey.number() { <TrayInLane journey={journey}/> }
@@ -18,6 +19,8 @@ view TrayInLane(journey: Journey) {
     class="tray"
     data-tray={journey.number()}
     data-place={@place.name}
+    cursor="pointer"
+    on.click={specimen.touch(journey)}
     transform="translate({position(journey, clock.now).svg()})"
   >
     match @place {

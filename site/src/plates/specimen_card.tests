@@ -1,0 +1,52 @@
+import test_tabs { css }
+import ../helpers { open_steady_night, text_of }
+
+with test_tabs
+
+// Tray 2 is mixed by minute 27, waits from 30 to 102, lands at 117 and is in the oven at 129.
+test "touching a loaf tells where it lingered" {
+  tab = open_steady_night()
+  tab.click("2. Neat Cottager")
+  expect tab.texts(css(".stays li")) == [
+    "3 min on the hoist, 22 °C +4%",
+    "1 h 12 min by the window, 15 °C +59%",
+    "15 min on the plank, 8 °C +6%",
+    "12 min beside the flue, 32 °C +30%",
+  ]
+  expect text_of(tab, ".outcome")
+    == "Mixed by 10:27 pm, in the oven at 12:09 am, and risen to 99% of just enough."
+}
+
+test "a tray that's touched on any plate is marked on all three, in the middle of its longest stay" {
+  tab = open_steady_night()
+  tab.click(css(each("#loaf-2", ".ribbon[data-tray='2']", ".tray[data-tray='2']")))
+  expect text_of(tab, ".figure[aria-pressed=true]") == "2. Neat Cottager"
+  expect tab.attribute(css(".ribbon.picked"), "data-tray") == "2"
+  expect text_of(tab, ".ring") == "3 min | 1 h 12 min | 15 min | 12 min"
+  expect text_of(tab, ".time") == "11:06 pm"
+  expect tab.attribute(css(".flag", text: "2"), "transform") == "translate(109.0 183.0)"
+}
+
+test "the card follows its tray when the night changes" {
+  tab = open_steady_night()
+  tab.click("1. Neat Cottager")
+  tab.click("Newest first")
+  expect text_of(tab, ".specimen h3") == "1. Great Collapsed Bloomer"
+  expect text_of(tab, ".longest") == "6 h 27 min by the window, 15 °C +320%"
+  tab.click("With a rest")
+  expect text_of(tab, ".longest") == "1 h resting on the rack, 22 °C +84%"
+}
+
+test "a loaf is put back by a second touch, by its card's button or by Escape" {
+  tab = open_steady_night()
+  tab.click(css("#loaf-5"))
+  expect tab.count(css(".specimen, .trail, .picked, .flag")) == 4
+  match each(0..3) {
+    0 => tab.click(css("#loaf-5"))
+    1 => tab.click("Put the loaf back")
+    else => tab.press("escape")
+  }
+
+  expect tab.count(css(".specimen, .trail, .picked, .flag")) == 0
+  expect tab.is_focused(css("#loaf-5"))
+}

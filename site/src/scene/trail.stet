@@ -1,0 +1,43 @@
+// The way that one tray took across Plate I, with a ring wherever its dough rose.
+import ../drawing/motion { position, track }
+import ../rules/journey { Journey, Stay }
+import ../state/clock
+import ../words { duration }
+
+pub view Trail(journey: Journey) {
+  <g class="trail" stroke="#9c3b26" pointer-events="none">
+    <path d={way(journey)} stroke="#f8f1de" stroke-width="4.5" opacity=".6"/>
+    <path d={way(journey)} stroke-width="2.2" stroke-dasharray="1 5"/>
+    for stay in journey.rising() key stay.place { <Ring journey={journey} stay={stay}/> }
+    <g class="flag" transform="translate({position(journey, clock.now).svg()})">
+      <path d="M0-24l-7-9a12 12 0 1 1 14 0z" fill="#9c3b26" stroke="#fffaea"/>
+      <text y="-37" font-size="16" style.fill="#fffaea">{journey.number()}</text>
+    </g>
+  </g>
+}
+
+// The longer the stay, the wider the ring.
+view Ring(journey: Journey, stay: Stay) {
+  (start, end) = track(stay.place, journey.tray)
+  radius = 8.0 + 1.6 * F64(stay.minutes()).sqrt()
+  words = duration(stay.minutes())
+
+  <g class="ring" transform="translate({start.toward(end, 0.5).moved(0.0, -7.0).svg()})">
+    <circle r={radius} fill="#f8f1de" fill-opacity=".25" stroke-width="2.2"/>
+    <rect
+      x={-4 * words.size - 6}
+      y={radius}
+      width={8 * words.size + 12}
+      height="21"
+      rx="3"
+      fill="#9c3b26"
+    />
+    <text y={radius + 16.0} font-size="17" style.fill="#fffaea">{words}</text>
+  </g>
+}
+
+fn way(journey: Journey) -> Text {
+  stays = journey.stays.filter(stay => stay.place != :stack and stay.minutes() > 0)
+  tracks = stays.map(stay => track(stay.place, journey.tray))
+  "M" + tracks.map(((start, end)) => "{start.svg()}L{end.svg()}").join("L")
+}
