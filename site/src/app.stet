@@ -1,6 +1,7 @@
 import ./plates/journeys { JourneysPlate }
 import ./plates/lane { LanePlate }
 import ./plates/loaves { LoavesPlate }
+import ./caption { Caption }
 import ./controls { Controls }
 import ./state/bakery
 import ./state/specimen
@@ -9,6 +10,7 @@ view Page() {
   <div class="guide light" on.keydown.escape={specimen.release()}>
     <header class="margin">
       <h1><small>"A Field Guide to "</small>"Waiting"</h1>
+      <Caption/>
       <Controls/>
     </header>
     <main class="plates">

@@ -4,6 +4,8 @@ import test_tabs { BrowserTab, css, open_tab }
 pub fn open_steady_night() -> BrowserTab {
   tab = open_tab("/")
   tab.click("Pause")
+  tab.click("Let in the frost")
+  tab.click("Send for more hands")
   tab
 }
 

@@ -1,8 +1,9 @@
 // The night that's on show. Only its settings are stored, so no plate can fall out of step.
+import ../chapters { Chapter }
 import ../rules/night { Night }
 import ../rules/settings { Settings }
 
-pub var settings = Settings {}
+pub var settings = Chapter.dug_up.settings(1)
 
 pub live tonight = Night(@settings)
 

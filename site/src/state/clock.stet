@@ -5,9 +5,14 @@ import ./bakery
 const minutes_a_second = 4.0
 
 // The guide opens in the small hours, when there's most to see.
-var elapsed = 190.0
+const small_hours = 190.0
 
-pub var is_running = not Window.matches_media("(prefers-reduced-motion: reduce)")
+var elapsed = small_hours
+
+// The clock also stops at morning and to show a loaf, but this is what the reader last asked for.
+var is_motion_wanted = not Window.matches_media("(prefers-reduced-motion: reduce)")
+
+pub var is_running = @is_motion_wanted
 
 live end = F64(bakery.tonight.length())
 
@@ -24,12 +29,22 @@ pub fn stop_at(wanted: Int) {
 }
 
 pub fn play_or_pause() {
-  if @is_over { replay() } else { @is_running = not @is_running }
+  if @is_over { replay() } else { set_playing(not @is_running) }
 }
 
 pub fn replay() {
   @elapsed = 0.0
-  @is_running = true
+  set_playing(true)
+}
+
+fn set_playing(is_wanted: Bool) {
+  @is_motion_wanted = is_wanted
+  @is_running = is_wanted
+}
+
+pub fn go_to_small_hours() {
+  @elapsed = small_hours
+  @is_running = @is_motion_wanted
 }
 
 task tick {

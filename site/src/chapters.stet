@@ -1,0 +1,72 @@
+// The captions, and the night that each of them is about.
+import ./rules/settings { Seed, Settings }
+
+pub table Chapter | title: Str              | onward: Str {
+  dug_up          | "The lane is up"        | "Let in the frost"
+  frost           | "Winter plumage"        | "Send for more hands"
+  steady          | "A steady night"        | "Take the newest first"
+  newest          | "The same average"      | "Reopen the lane"
+  reopened        | "The lane reopens"      | "Wait on purpose"
+  rested          | "Waiting, domesticated" | "Dig it up again"
+}
+
+pub fn Chapter.settings(self, seed: Seed) -> Settings {
+  match self {
+    :dug_up => Settings { pace: 9, hands: 2, chill: 12, seed }
+    :frost => Settings { pace: 9, hands: 2, chill: 23, seed }
+    :steady => Settings { seed }
+    :newest => Settings { order: :newest_first, seed }
+    :reopened => Settings { lane: :reopened, seed }
+    :rested => Settings { lane: :rested, seed }
+  }
+}
+
+pub fn Chapter.prose(self) -> Str {
+  match self {
+    :dug_up => """
+      The mixing room is on one side and the ovens are on the other, so the dough goes over by
+      plank, a tray at a time. It keeps rising while it waits.
+
+      Tonight the mixer is brisk and the hands are few. Each tray waits longer than the last, and
+      by morning the patient observer may tell them apart.
+      """
+    :frost => """
+      Here is the same queue, to the minute, in a hard frost. But dough cannot read a clock. It
+      knows only time and warmth together.
+
+      The early trays have hardly woken, and waits that were far too long before now turn out very
+      well.
+      """
+    :steady => """
+      A thaw, and four bakers, who keep step with a calmer mixer. Every tray waits about as long as
+      its neighbours, and there is not a monster among them.
+
+      Still, it is a long wait. The apprentice has an idea. Surely the average would fall, if they
+      always took the newest tray first?
+      """
+    :newest => """
+      It has not moved by a minute. The plank is crossed just as often, so the waiting is only
+      shared out differently. Most trays now go too soon, while a few sit forgotten, becoming
+      something else.
+      """
+    :reopened => """
+      The cobbles are back. Every tray goes straight across, nothing waits at all, and the bread is
+      ruined. Nobody had set aside any time for the dough to rise. The delay was doing the proving.
+      """
+    :rested => """
+      So the bakers leave each tray on the old rack for an hour, and call it the recipe. The bread
+      is good in all weathers, and all alike.
+
+      Some mornings they miss the monsters.
+      """
+  }
+}
+
+pub table suggestion(chapter: Chapter) -> Str {
+  :dug_up   => "Touch the last loaf on Plate III, to see where it spent the night."
+  :frost    => "Slide the chill to and fro. The waits hold still, and the loaves do not."
+  :steady   => "Note the average wait under Plate II, and make your guess."
+  :newest   => "Try any slider, or another night. The two averages will not be parted."
+  :reopened => "Try any slider you like. None of them can save it."
+  :rested   => "The wilder species may still be found, wherever a lane is up."
+}
