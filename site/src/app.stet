@@ -3,6 +3,7 @@ import ./plates/lane { LanePlate }
 import ./plates/loaves { LoavesPlate }
 import ./caption { Caption }
 import ./controls { Controls }
+import ./species_key { SpeciesKey }
 import ./state/bakery
 import ./state/specimen
 
@@ -17,6 +18,7 @@ view Page() {
       <LanePlate night={bakery.tonight}/>
       <JourneysPlate night={bakery.tonight}/>
       <div class="spread"><LoavesPlate night={bakery.tonight}/></div>
+      <div class="spread"><SpeciesKey/></div>
     </main>
   </div>
 }

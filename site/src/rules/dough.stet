@@ -30,6 +30,10 @@ pub fn bake(spells: [Spell]) -> Loaf {
 // How far the loaf rose, as a percentage of just enough.
 pub fn Loaf.rise(self) -> Int { @gas / (perfect_gas / 100) }
 
+pub fn risen_to(rise: Int, chill: Int = 0) -> Loaf {
+  Loaf { gas: rise * (perfect_gas / 100), chill }
+}
+
 pub proof fn longer_or_warmer_never_rises_less(less: Spell, more: Spell) {
   require less.minutes <= more.minutes and less.warmth <= more.warmth
   claim less.gas() <= more.gas()

@@ -12,3 +12,8 @@ test "a wait that's cut in two makes the same loaf" (first: u8, second: u8, warm
   whole = bake([spell(Int(first) + second, warmth)])
   expect bake([spell(first, warmth), spell(second, warmth)]) == whole
 }
+
+test "just enough takes as long as the key's preface says" {
+  expect (bake([spell(71, 22)]).rise(), bake([spell(72, 22)]).rise()) == (99, 101)
+  expect (bake([spell(40, 32)]).rise(), bake([spell(250, 8)]).rise()) == (100, 100)
+}

@@ -121,3 +121,7 @@ pub fn Night.length(self) -> Int { max(480, (@last_baked() / 60 + 1) * 60) }
 pub fn Night.longest_wait(self) -> Int {
   @journeys.map(journey => journey.tray.wait()).max() else panic("a night has no trays")
 }
+
+pub fn Night.sightings(self, species: Species) -> List<Journey> {
+  @journeys.filter(journey => identify(journey.loaf) == species)
+}

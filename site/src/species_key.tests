@@ -1,0 +1,28 @@
+import test_tabs { css }
+import ./helpers { open_steady_night, text_of }
+
+with test_tabs
+
+test "the key gives each species its marks, and counts this morning's" {
+  tab = open_steady_night()
+  lines = tab.texts(css(".marks"))
+  expect lines[1] == "Later vulgaris. Risen 20–47%."
+  expect lines[6] == "Panis hibernus. Risen 80–124%, in the cold."
+  expect lines[10] == "Ruina magnifica. Risen 230% or more."
+  expect tab.texts(css(".seen"))[3..6] == ["None this morning", "15 this morning", "9 this morning"]
+}
+
+test "a species that's about is found in tonight's bread, however often it's asked for" {
+  tab = open_steady_night()
+  tab.click("Find a Morning Goldcrust")
+  tab.click("Find a Morning Goldcrust")
+  expect text_of(tab, ".specimen h3") == "7. Morning Goldcrust"
+  expect text_of(tab, ".reading") == "12 min a tray | 4 bakers | 8 °C"
+}
+
+test "one that isn't is found on a night that suits it" {
+  tab = open_steady_night()
+  tab.click("Find a Sour Bittern")
+  expect text_of(tab, ".specimen h3").ends_with("Sour Bittern")
+  expect text_of(tab, ".reading") == "10 min a tray | 1 baker | −4 °C"
+}
