@@ -10,12 +10,23 @@
   --rule: #b9a784;
   --madder: #9c3b26;
   --radius: 2px;
-  --font-size: 16px;
+  --font-size: 1rem;
+  --dock-height: 0rem;
   --font-sans: "Iowan Old Style", "Palatino Linotype", Palatino, Georgia, "Liberation Serif", serif;
   --font-heading: var(--font-sans);
 }
 
 html, body, .light { background: var(--paper); color: var(--ink) }
+
+/* The whole spread is scaled, so that a laptop shows all three plates at once. */
+@media (width > 1100px) {
+  html { font-size: clamp(84%, min(1.11vw, 1.8vh), 135%) }
+}
+
+/* On a phone, the sliders are docked along the bottom of the screen. */
+@media (width <= 760px) {
+  :root { --dock-height: 6.2rem }
+}
 
 /* An engraving is ink lines, which these classes tint as a colourist would. */
 .engraving {

@@ -1,8 +1,8 @@
 .guide {
   display: grid;
-  grid-template-columns: clamp(18rem, 22vw, 23rem) minmax(0, 1fr);
+  grid-template-columns: 20rem minmax(0, 1fr);
   gap: 1.6rem;
-  max-width: 116rem;
+  max-width: 92rem;
   margin: 0 auto;
   padding: 0 1.4rem;
 }
@@ -30,3 +30,14 @@ h1 small { display: block; color: inherit; font-size: .8rem; font-style: normal;
 }
 
 .spread { grid-column: 1 / -1 }
+
+@media (width <= 1100px) {
+  .guide { grid-template-columns: 18.5rem minmax(0, 1fr) }
+  .plates { grid-template-columns: minmax(0, 1fr) }
+}
+
+@media (width <= 760px) {
+  .guide { grid-template-columns: minmax(0, 1fr); gap: .7rem; padding: .8rem .8rem var(--dock-height) }
+  .margin, .plates { display: contents }
+  .appendix { order: 2; padding-bottom: 2rem }
+}

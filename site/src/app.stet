@@ -18,7 +18,7 @@ view Page() {
       <LanePlate night={bakery.tonight}/>
       <JourneysPlate night={bakery.tonight}/>
       <div class="spread"><LoavesPlate night={bakery.tonight}/></div>
-      <div class="spread"><SpeciesKey/></div>
+      <div class="spread appendix"><SpeciesKey/></div>
     </main>
   </div>
 }

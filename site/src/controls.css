@@ -9,3 +9,24 @@
 .choice button { flex: 1 1 auto; padding-inline: .3rem }
 .choice input { flex: 0 0 4rem; width: 4rem; text-align: center }
 .refusal { margin: 0; color: var(--madder); font-style: italic }
+.shelf { display: none }
+
+@media (width <= 760px) {
+  .controls { order: 1; border: 0 }
+  .choice :is(button, input) { min-height: 2.5rem; font-size: 1rem }
+
+  .sliders {
+    position: fixed;
+    inset: auto 0 0;
+    z-index: 3;
+    grid-template-columns: repeat(3, minmax(0, 1fr));
+    gap: .2rem .8rem;
+    height: var(--dock-height);
+    padding: .4rem .8rem;
+    background: var(--paper);
+    border-top: 3px double var(--faded);
+  }
+
+  .slider { grid-template-columns: minmax(0, 1fr); font-size: .82rem; text-align: center; white-space: nowrap }
+  .shelf { display: block; grid-column: 1 / -1; height: 1.1rem }
+}

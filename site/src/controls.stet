@@ -1,4 +1,5 @@
 // The sliders and switches that set up a night.
+import ./plates/loaf { WholeLoaf }
 import ./rules/settings { Lane, Order, Seed, Settings }
 import ./state/bakery
 import ./words { degrees }
@@ -13,6 +14,7 @@ pub view Controls() {
 
 view Sliders(settings: Settings, on.arrange: Settings) {
   <div class="sliders">
+    <Shelf/>
     // A brisker pace is fewer minutes, so they're negated to put it on the right.
     <Slider
       label="Pace of mixing"
@@ -39,6 +41,15 @@ view Sliders(settings: Settings, on.arrange: Settings) {
       on.slide={on.arrange(Settings { ..settings, chill: value })}
     />
   </div>
+}
+
+// A phone can't show Plate III beside the sliders, so it gets this glimpse of the same loaves.
+view Shelf() {
+  <svg class="engraving shelf" viewBox="65 -90 3120 100" aria-hidden="true">
+    for journey in bakery.tonight.as_mixed() key journey.number() {
+      <g transform="translate({130 * journey.number()})"><WholeLoaf loaf={journey.loaf}/></g>
+    }
+  </svg>
 }
 
 view Slider(label: Str, reading: Str, low: Int, high: Int, at: Int, on.slide: Int) {

@@ -9,4 +9,5 @@ h2 { margin: 0 0 1.2rem; padding-bottom: .6rem; font-size: 1.9rem; font-style: i
 h3 { margin: 0; font-size: 1.1rem; font-weight: 600 }
 .entry p { margin: 0; font-size: .95rem; line-height: 1.25 }
 .entry .marks, .seen { color: var(--faded); font-size: .85rem }
+.marks i { display: block }
 footer { display: flex; gap: .6rem; align-items: center; justify-content: center; margin-top: auto; padding-top: .4rem }

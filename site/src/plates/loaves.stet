@@ -16,7 +16,7 @@ pub view LoavesPlate(night: Night) {
           <li><Figure journey={journey}/></li>
         }
       </ol>
-      <div class="remarks" aria-live="polite">
+      <div class="remarks" class.open={specimen.number is not none} aria-live="polite">
         if specimen.journey is some(journey) {
           <SpecimenCard journey={journey} on.close={put_back(journey.number())}/>
         } else {

@@ -8,8 +8,13 @@
   border: 1px solid var(--ink);
   outline: 1px solid var(--rule);
   outline-offset: 3px;
+  scroll-margin-block: 1rem calc(var(--dock-height) + .5rem);
 }
 
 h2 { margin: 0; font-size: 1rem; font-style: italic; font-weight: 400; text-align: center }
 
 .numeral { font-size: .78rem; font-style: normal; letter-spacing: .16em; text-transform: uppercase }
+
+@media (width <= 760px) {
+  .plate { margin-block: .25rem; padding-inline: .4rem }
+}
