@@ -18,7 +18,7 @@ pub view Caption() {
     <p class="suggestion" tabindex="-1">
       if reading.has_strayed {
         "The plates now show a night of your own. "
-        <button class="plain" on.click={reading.set_back()}>"Return to the caption’s"</button>
+        <button class="plain" on.click={reading.set_back()}>"Return to the caption’s night"</button>
       } else {
         {suggestion(reading.chapter)}
       }

@@ -21,12 +21,12 @@ test "the captions lead through both surprises, and round to the start" {
 test "a reader who strays is told so, still sees true figures, and can come back" {
   tab = open_steady_night()
   tab.click("Take the newest first")
-  expect not tab.is_visible("Return to the caption’s")
+  expect not tab.is_visible("Return to the caption’s night")
 
   // Three more minutes a turn add 3 × (0 + 1 + … + 23) / 24 = 34.5 to the average.
   tab.type("Number of hands", "3")
   expect text_of(tab, "tbody td:first-of-type") == "106.3 min | 106.3 min"
-  tab.click("Return to the caption’s")
+  tab.click("Return to the caption’s night")
   expect tab.value("Number of hands") == "4"
 }
 

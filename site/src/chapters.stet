@@ -24,11 +24,11 @@ pub fn Chapter.settings(self, seed: Seed) -> Settings {
 pub fn Chapter.prose(self) -> Str {
   match self {
     :dug_up => """
-      The mixing room is on one side and the ovens are on the other, so the dough goes over by
-      plank, a tray at a time. It keeps rising while it waits.
+      The mixing room is on one side, the ovens on the other. Once the road-menders go home, the
+      dough crosses by plank, a tray at a time. It keeps rising while it waits.
 
       Tonight the mixer is brisk and the hands are few. Each tray waits longer than the last, and
-      by morning the patient observer may tell them apart.
+      by morning it shows.
       """
     :frost => """
       Here is the same queue, to the minute, in a hard frost. But dough cannot read a clock. It
@@ -45,7 +45,7 @@ pub fn Chapter.prose(self) -> Str {
       always took the newest tray first?
       """
     :newest => """
-      It has not moved by a minute. The plank is crossed just as often, so the waiting is only
+      The average has not moved. The plank is crossed just as often, so the waiting is only
       shared out differently. Most trays now go too soon, while a few sit forgotten, becoming
       something else.
       """

@@ -3,7 +3,7 @@ import ../drawing/geometry { Point, ramp }
 import ../rules/hesitations { Hesitation }
 import ../rules/journey { Journey, Stay }
 import ../rules/night { Night }
-import ../rules/places { Place }
+import ../rules/places { Place, route }
 import ../state/clock
 import ../state/specimen
 import ../words { average_wait, hour_name }
@@ -21,6 +21,9 @@ pub view JourneysPlate(night: Night) {
     <p class="waits">
       <span>"Average wait " <b>{average_wait(night)}</b></span>
       <span>"Longest " <b>"{night.longest_wait()} min"</b></span>
+      // A rest isn't spent in the queue, so it's given apart from the waits.
+      approach = route(night.settings).approach
+      if approach.place == :rack { <span>"Rest " <b>"{approach.minutes} min"</b></span> }
     </p>
   </Plate>
 }

@@ -39,6 +39,9 @@ test "the legend has just the places that tonight's trays pass through" {
   tab.click("Reopened")
   expect text_of(tab, ".legend li") == "mixer | passage | lane | hearth | oven | a hesitation"
   expect text_of(tab, ".waits b") == "0.0 min | 0 min"
+  tab.click("With a rest")
+  expect text_of(tab, ".legend li") == "mixer | rack | lane | hearth | oven | a hesitation"
+  expect text_of(tab, ".waits b") == "0.0 min | 0 min | 60 min"
 }
 
 test "going back to a seed brings back its night" {

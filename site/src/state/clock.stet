@@ -5,7 +5,7 @@ import ./bakery
 const minutes_a_second = 4.0
 
 // The guide opens in the small hours, when there's most to see.
-const small_hours = 190.0
+const small_hours = 200.0
 
 var elapsed = small_hours
 
