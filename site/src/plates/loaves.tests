@@ -10,3 +10,25 @@ test "every loaf is drawn and named" {
     == ["1. Neat Cottager", "2. Neat Cottager", "3. Morning Goldcrust"]
   expect tab.texts(css(".census li")) == ["24 good"]
 }
+
+test "each loaf is cut to its own shape, and has that shape on all three plates" {
+  tab = open_steady_night()
+  tab.click("Newest first")
+  tab.type("Time of night", "480")
+  for tray in 1..=24 {
+    face = tab.attribute(css("#loaf-{tray} .face"), "d")
+    expect tab.attribute(css(".ribbon[data-tray='{tray}'] .whole"), "d") == face
+    expect tab.attribute(css(".tray[data-tray='{tray}'] .whole"), "d") == face
+    expect tab.count(css("#loaf-{tray} .cavern")) == if tray <= 4 { 1 } else { 0 }
+  }
+
+  // Tray 1 rose to 359%, which is 114/255 of the way from a base of 46 to one of 52.
+  expect tab.attribute(css("#loaf-1 .face"), "d")?.starts_with("M-48.7 0.0C") == true
+}
+
+test "only loaves that met the cold have blisters" {
+  tab = open_steady_night()
+  expect tab.count(css(".flock .blisters[d='']")) == 24
+  tab.type("Chill of the night", "24")
+  expect tab.count(css(".flock .blisters[d='']")) == 0
+}
