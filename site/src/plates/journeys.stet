@@ -53,9 +53,11 @@ view Chart(night: Night) {
   </svg>
 }
 
+// Touching a ribbon is a shortcut for the pointer. The keyboard has the buttons on Plate III.
 view Ribbon(journey: Journey, scale: F64) {
   <g
     class="ribbon"
+    role="presentation"
     class.picked={journey.number() == specimen.number}
     on.click={specimen.touch(journey)}
     data-tray={journey.number()}

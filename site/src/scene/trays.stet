@@ -12,11 +12,13 @@ pub view Trays(night: Night) {
   for journey in night.as_mixed() key journey.number() { <TrayInLane journey={journey}/> }
 }
 
+// Touching a tray is a shortcut for the pointer. The keyboard has the buttons on Plate III.
 view TrayInLane(journey: Journey) {
   live place = journey.stay_at(clock.minute).place
 
   <g
     class="tray"
+    role="presentation"
     data-tray={journey.number()}
     data-place={@place.name}
     cursor="pointer"
