@@ -1,11 +1,11 @@
 // A whole night, worked out from its settings. Every plate is drawn from one of these.
+import ./dough { Spell }
 import ./journey { Journey }
 import ./places { Route, route }
 import ./queue { Tray, serve }
 import ./settings { Order, Pace, Seed, Settings }
 import ./species { Family, Species, identify }
 import ./timetable { mix, plan_turns, tray_count }
-import ./dough { Spell }
 
 // The journeys are in the order that their trays cross.
 pub type Night { pub readonly settings: Settings, pub readonly journeys: List<Journey> }
@@ -33,11 +33,14 @@ pub fn Night.new(settings: Settings) -> Night {
   trays = serve(batches, turns, settings.order)
   journeys = trays.map(tray => follow(tray, settings))
 
+  // The journeys have the numbers of the batches, and the waits of the trays.
   proof permutation_map(trays.map(tray => tray.batch), batches, batch => batch.number)
   prove batches.map(batch => batch.number) == range_list(1, tray_count + 1)
   prove journeys.map(journey => journey.number())
     == trays.map(tray => tray.batch).map(batch => batch.number)
   prove journeys.map(journey => journey.tray.wait()) == trays.map(tray => tray.wait())
+
+  // An open lane is clear before each batch is ready, so the waits add up to nothing.
   prove if settings.lane != :dug_up {
     every tray in trays { tray.wait() == 0 }
   } by {
@@ -66,6 +69,7 @@ fn follow(tray: Tray, settings: Settings) -> Journey {
   journey = Journey(tray, route(settings), settings.night_air())
   spec outdoors = Spell { minutes: 2 + tray.turn.hesitation.minutes, warmth: settings.night_air() }
 
+  // Only the moment out of doors varies, and eight minutes at 18 °C is too little to matter.
   prove 0 <= outdoors.gas() <= 5408 by { cases tray.turn.hesitation }
   prove if is_prompt and settings.lane != :dug_up {
     journey.stays.filter_map(stay => stay.spell()) == [

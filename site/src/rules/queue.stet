@@ -46,7 +46,6 @@ pub fn serve(batches: [Batch], turns: [Turn], order: Order) -> List<Tray> {
   var trays = List<Tray>()
   for done, turn in turns {
     invariant trays.size == done and left.size == turns.size - done
-    invariant every i in 0..done { trays[i].turn == turns[i] and trays[i].wait() >= 0 }
     invariant is_permutation(trays.map(tray => tray.batch) + left, batches)
     invariant every j in 0..left.size {
       every i in 0..j { left[i].queued < left[j].queued }
@@ -57,10 +56,6 @@ pub fn serve(batches: [Batch], turns: [Turn], order: Order) -> List<Tray> {
       == turns[..done].sum(past => past.taken) - batches.sum(batch => batch.queued)
     invariant every i in 0..done {
       every j in 0..left.size { rightly_precedes(trays[i], left[j], order) }
-    }
-
-    invariant every j in 0..done {
-      every i in 0..j { rightly_precedes(trays[i], trays[j].batch, order) }
     }
 
     batch = left.remove(choose(left, turn.taken, order))

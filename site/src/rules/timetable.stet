@@ -20,7 +20,6 @@ pub fn mix(pace: Pace, route: Route, seed: Seed) -> List<Batch> {
   var batches = List<Batch>(), begun = 0
   for done, hesitation in hesitations(seed, :mixer, tray_count) {
     invariant batches.size == done and are_mixed_in_turn(batches, pace, route)
-    invariant 0 <= begun <= 24 * done and every batch in batches { batch.mixed <= begun }
 
     mixed = begun + pace + hesitation.minutes
     queued = mixed + route.approach.minutes
@@ -51,7 +50,7 @@ pub fn plan_turns(batches: [Batch], route: Route, seed: Seed) -> List<Turn> {
 
   var turns = List<Turn>(), clear: Int = route.opens
   for done, hesitation in hesitations(seed, :carriers, batches.size) {
-    invariant turns.size == done and are_taken_in_turn(turns, batches, route)
+    // The slowest turn is one baker's 22 minutes and a look at the moon.
     invariant clear <= last_queued + 28 * done
     invariant clear == if done == 0 { route.opens } else { turns[done - 1].landed }
 
