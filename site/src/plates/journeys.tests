@@ -54,3 +54,14 @@ test "going back to a seed brings back its night" {
   expect text_of(tab, ".waits b, .flock .name") == first
   expect tab.count(css(".pause")) == 16 + 12
 }
+
+test "ribbons and hesitations shrink to the scale of a longer night" {
+  tab = open_steady_night()
+  tab.type("Number of hands", "2")
+
+  // Ten hours leave 0.68 a minute, and tray 1's yawn comes at minute 7.
+  expect tab.attribute(css(".ribbon[data-tray='1'] .tint-window"), "d")
+    == "M11.6 1.3L61.2 2.7L61.2 -2.7L11.6 -1.3Z"
+  yawn = tab.attribute(css(".ribbon[data-tray='1'] .pause"), "cx") else ""
+  expect yawn.to_float()?.to_fixed(2) == "4.76"
+}

@@ -50,3 +50,15 @@ test "a loaf is put back by a second touch, by its card's button or by Escape" {
   expect tab.count(css(".specimen, .trail, .picked, .flag")) == 0
   expect tab.is_focused(css("#loaf-5"))
 }
+
+test "the card's portrait and bars, and the rings in the lane, are those of the touched loaf" {
+  tab = open_steady_night()
+  tab.click("2. Neat Cottager")
+  expect tab.attribute(css(".specimen .face"), "d") == tab.attribute(css("#loaf-2 .face"), "d")
+  expect tab.attribute(css(".stays .tint-window .bar"), "style") == "width: 100%;"
+  expect tab.attribute(css(".stays .tint-plank .bar"), "style") == "width: 20%;"
+
+  // One ring is round the second pigeonhole, and another is over the middle of the plank.
+  expect tab.attribute(css(".ring", text: "1 h 12 min"), "transform") == "translate(109.0 176.0)"
+  expect tab.attribute(css(".ring", text: "15 min"), "transform") == "translate(415.5 231.0)"
+}
