@@ -29,7 +29,7 @@ The proofs are for every setting and seed. No claim covers what's drawn, so that
 | All three plates show the same night. | Nothing. The page stores one set of settings, and works out one night from it. | The plates agree on each loaf's shape, on the time, and on the tray that's touched. |
 | A loaf follows only from time and warmth. | A loaf is what its own stays' minutes and warmths bake to. A longer stay makes more gas, and a warmer one no less. | Each place has the right warmth, by a separate model that plays the dug-up night minute by minute. The drawing, which is given only the loaf, has the right shape and crumb. |
 | A seed repeats its hesitations. | Nothing. | The same seed gives the same night, and shows the same hesitations at the same minutes. |
-| Newest first leaves the average wait unchanged, and breeds monsters. | Both orders have the same total wait, and each really takes the oldest or the newest tray that's there. | On the caption's night, each of the 999 seeds has no monster with oldest first, and at least three with newest first. The average is shown correctly. |
+| Newest first leaves the average wait unchanged, and breeds monsters. | Both orders have the same total wait. The queue takes the oldest or the newest tray that's there, as it's told. | It's told the order that was chosen. On the caption's night, each of the 999 seeds has no monster with oldest first, and at least three with newest first. The average is shown correctly. |
 | Reopening the lane ruins the bread. | Every loaf is then a Lesser Doorstop. With an hour's rest, every one is a Neat Cottager. | The page shows as much. |
 
 It's also proved that working out a night never panics. The prover takes it as given that adding up a loaf's gas doesn't overflow inside a claim.
