@@ -58,8 +58,18 @@ html, body, .light { background: var(--paper); color: var(--ink) }
 }
 
 button:where(:not(.plain)):hover:enabled { background: #fffaec; border-color: var(--ink) }
-button[aria-pressed="true"]:not(.plain) { color: var(--plate); background: var(--ink); border-color: var(--ink) }
-button.primary:enabled { color: var(--plate); background: var(--madder); border-color: var(--madder) }
+
+button[aria-pressed="true"]:not(.plain) {
+  color: var(--plate);
+  background: var(--ink);
+  border-color: var(--ink);
+}
+
+button.primary:enabled {
+  color: var(--plate);
+  background: var(--madder);
+  border-color: var(--madder);
+}
 
 /* A slider is a ruled line with a drop of sealing wax on it. */
 input[type="range"] {

@@ -18,8 +18,23 @@
   overflow-y: auto;
 }
 
-h1 { margin: 0; font-size: 2.7rem; font-style: italic; font-weight: 400; line-height: 1.05; text-align: center }
-h1 small { display: block; color: inherit; font-size: .8rem; font-style: normal; letter-spacing: .28em; text-transform: uppercase }
+h1 {
+  margin: 0;
+  font-size: 2.7rem;
+  font-style: italic;
+  font-weight: 400;
+  line-height: 1.05;
+  text-align: center;
+}
+
+h1 small {
+  display: block;
+  color: inherit;
+  font-size: .8rem;
+  font-style: normal;
+  letter-spacing: .28em;
+  text-transform: uppercase;
+}
 
 .plates {
   display: grid;
@@ -37,7 +52,12 @@ h1 small { display: block; color: inherit; font-size: .8rem; font-style: normal;
 }
 
 @media (width <= 760px) {
-  .guide { grid-template-columns: minmax(0, 1fr); gap: .7rem; padding: .8rem .8rem var(--dock-height) }
+  .guide {
+    grid-template-columns: minmax(0, 1fr);
+    gap: .7rem;
+    padding: .8rem .8rem var(--dock-height);
+  }
+
   .margin, .plates { display: contents }
   .appendix { order: 2; padding-bottom: 2rem }
 }

@@ -9,18 +9,53 @@
 }
 
 .passage { display: grid; gap: .45rem }
-.passage h2 { display: flex; align-items: baseline; justify-content: space-between; margin: 0; font-size: 1.3rem; font-weight: 600 }
+
+.passage h2 {
+  display: flex;
+  align-items: baseline;
+  justify-content: space-between;
+  margin: 0;
+  font-size: 1.3rem;
+  font-weight: 600;
+}
+
 .passage small { color: var(--faded); font-size: .85rem; font-style: italic; font-weight: 400 }
 .passage p { margin: 0; font-size: 1.05rem; line-height: 1.36 }
 
 .comparison { width: 100%; margin: 0; border: 0 }
-.comparison :is(th, td) { height: auto; padding: .2rem 0; color: var(--ink); font-size: .95rem; font-weight: 400; text-align: right; background: none; border-color: var(--rule) }
+
+.comparison :is(th, td) {
+  height: auto;
+  padding: .2rem 0;
+  color: var(--ink);
+  font-size: .95rem;
+  font-weight: 400;
+  text-align: right;
+  background: none;
+  border-color: var(--rule);
+}
+
 .comparison thead th { font-size: .85rem; font-style: italic }
 .comparison tbody th { text-align: left }
 .comparison tbody td { color: var(--madder); font-weight: 600 }
 
-.suggestion { min-height: 2.5em; margin: auto 0 0; color: var(--faded); font-size: .95rem; font-style: italic; line-height: 1.25 }
-.suggestion button { display: inline; width: auto; color: var(--madder); font: inherit; text-decoration: underline; cursor: pointer }
+.suggestion {
+  min-height: 2.5em;
+  margin: auto 0 0;
+  color: var(--faded);
+  font-size: .95rem;
+  font-style: italic;
+  line-height: 1.25;
+}
+
+.suggestion button {
+  display: inline;
+  width: auto;
+  color: var(--madder);
+  font: inherit;
+  text-decoration: underline;
+  cursor: pointer;
+}
 
 .turning { display: flex; gap: .4rem }
 .turning button { min-height: 2.3rem; font-size: 1rem }

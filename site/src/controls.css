@@ -1,6 +1,15 @@
 .controls { display: grid; gap: .45rem; padding-top: .7rem; border-top: 3px double var(--rule) }
 .sliders { display: grid; gap: .15rem }
-.slider { display: grid; grid-template-columns: 1fr auto; gap: 0; font-size: 1rem; font-weight: 400; line-height: 1.2 }
+
+.slider {
+  display: grid;
+  grid-template-columns: 1fr auto;
+  gap: 0;
+  font-size: 1rem;
+  font-weight: 400;
+  line-height: 1.2;
+}
+
 .slider input { grid-column: 1 / -1 }
 .reading { color: var(--madder); font-style: italic }
 
@@ -27,6 +36,12 @@
     border-top: 3px double var(--faded);
   }
 
-  .slider { grid-template-columns: minmax(0, 1fr); font-size: .82rem; text-align: center; white-space: nowrap }
+  .slider {
+    grid-template-columns: minmax(0, 1fr);
+    font-size: .82rem;
+    text-align: center;
+    white-space: nowrap;
+  }
+
   .shelf { display: block; grid-column: 1 / -1; height: 1.1rem }
 }

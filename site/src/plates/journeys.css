@@ -26,5 +26,13 @@
 .legend li { margin: 0 }
 .legend .dot { width: .45rem; height: .45rem; border-radius: 50% }
 
-.waits { display: flex; flex-wrap: wrap; gap: 0 1rem; justify-content: center; margin: 0; line-height: 1.2 }
+.waits {
+  display: flex;
+  flex-wrap: wrap;
+  gap: 0 1rem;
+  justify-content: center;
+  margin: 0;
+  line-height: 1.2;
+}
+
 .waits b { color: var(--madder); font-size: 1.15rem; font-weight: 600 }

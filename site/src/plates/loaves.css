@@ -1,8 +1,36 @@
-.aviary { display: grid; grid-template-columns: minmax(0, 1fr) clamp(16.5rem, 26%, 22rem); gap: .8rem; min-height: 22.5rem }
-.flock { display: grid; grid-template-columns: repeat(8, minmax(0, 1fr)); margin: 0; padding: 0; list-style: none }
+.aviary {
+  display: grid;
+  grid-template-columns: minmax(0, 1fr) clamp(16.5rem, 26%, 22rem);
+  gap: .8rem;
+  min-height: 22.5rem;
+}
+
+.flock {
+  display: grid;
+  grid-template-columns: repeat(8, minmax(0, 1fr));
+  margin: 0;
+  padding: 0;
+  list-style: none;
+}
+
 .flock li { margin: 0 }
-.figure { display: flex; flex-direction: column; gap: 0; justify-content: center; width: 100%; height: 100%; padding: 0; cursor: pointer }
-.figure[aria-pressed="true"] { color: var(--madder); background: #efe2bf; box-shadow: inset 0 0 0 1px var(--madder) }
+
+.figure {
+  display: flex;
+  flex-direction: column;
+  gap: 0;
+  justify-content: center;
+  width: 100%;
+  height: 100%;
+  padding: 0;
+  cursor: pointer;
+}
+
+.figure[aria-pressed="true"] {
+  color: var(--madder);
+  background: #efe2bf;
+  box-shadow: inset 0 0 0 1px var(--madder);
+}
 
 .name {
   position: relative;
@@ -18,10 +46,31 @@
 
 .numbered { position: absolute; inset: auto 0 100%; color: var(--faded); font-size: .72rem }
 
-.remarks { display: grid; align-content: center; padding-left: .8rem; border-left: 1px solid var(--rule) }
+.remarks {
+  display: grid;
+  align-content: center;
+  padding-left: .8rem;
+  border-left: 1px solid var(--rule);
+}
+
 .census { text-align: center }
-.census h3 { margin: 0; font-size: .78rem; font-weight: 400; letter-spacing: .16em; text-transform: uppercase }
-.census ul { margin: .6rem 0 1rem; padding: 0; font-size: 1.15rem; font-style: italic; list-style: none }
+
+.census h3 {
+  margin: 0;
+  font-size: .78rem;
+  font-weight: 400;
+  letter-spacing: .16em;
+  text-transform: uppercase;
+}
+
+.census ul {
+  margin: .6rem 0 1rem;
+  padding: 0;
+  font-size: 1.15rem;
+  font-style: italic;
+  list-style: none;
+}
+
 .census li { margin: 0 }
 .census b { color: var(--madder); font-size: 1.6rem; font-style: normal; font-weight: 400 }
 .census p { margin: 0; padding-top: 1rem; font-size: .95rem; border-top: 1px solid var(--rule) }
@@ -33,6 +82,14 @@
 @media (width <= 1100px) {
   .aviary { display: block }
   .flock { grid-template-columns: repeat(4, minmax(0, 1fr)) }
-  .remarks { margin-top: .5rem; padding: .5rem 0; background: var(--plate); border: 0; border-top: 3px double var(--rule) }
+
+  .remarks {
+    margin-top: .5rem;
+    padding: .5rem 0;
+    background: var(--plate);
+    border: 0;
+    border-top: 3px double var(--rule);
+  }
+
   .remarks.open { position: sticky; bottom: var(--dock-height) }
 }

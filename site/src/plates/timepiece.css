@@ -1,3 +1,9 @@
 .timepiece { display: flex; gap: .6rem; align-items: center; margin-top: auto }
 .timepiece button { flex: none }
-.time { flex: 0 0 3.9rem; font-variant-numeric: tabular-nums; text-align: right; white-space: nowrap }
+
+.time {
+  flex: 0 0 3.9rem;
+  font-variant-numeric: tabular-nums;
+  text-align: right;
+  white-space: nowrap;
+}
