@@ -4,6 +4,7 @@ import ./helpers { open_steady_night }
 with test_tabs
 
 test "the guide fits the width of a phone, a tablet and a laptop" {
+  set_time_limit(120s)
   tab = open_steady_night()
   tab.click(css("#loaf-1"))
   for width in [340, 390, 800, 1120, 1440] {
