@@ -1,44 +1,126 @@
+import ./dough { Loaf }
 import ./hesitations { hesitations }
+import ./places { Place }
+import ./settings { Lane }
 
-// Plays a night over the plank one minute at a time, with no timetable, and returns the wait and
-// the gas of each tray.
-fn play_out(settings: Settings) -> List<(Int, Int)> {
-  mixer = hesitations(settings.seed, :mixer, 24)
-  carriers = hesitations(settings.seed, :carriers, 24)
-  air = 18 - settings.chill
-  var trays = List.filled(24, (0, 3 * 30 * 30 + 12 * 40 * 40))
-  var window = List<Int>(), mixed = 0, crossed = 0, last_arrival = 3, carried = 0, left_to_go = 0
-  for minute in 0..1440 {
-    if mixed < 24 and minute == last_arrival + settings.pace + mixer[mixed].minutes {
-      window.push(mixed)
-      mixed += 1
-      last_arrival = minute
-    }
+// The model plays a night one minute at a time, with no timetable. It takes the seed's hesitations
+// from the real code, and has its own copy of every other rule and number.
+data Model {
+  settings: Settings,
+  trays: List<ModelTray> = List.filled(24, ModelTray {}),
+  crossings: Int = 0,
+}
 
-    if minute >= 90 and left_to_go == 0 and not window.is_empty() {
-      carried = window.remove(if settings.order == :oldest_first { 0 } else { window.size - 1 })
-      left_to_go = [22, 18, 15, 12, 10, 8][settings.hands - 1] + carriers[crossed].minutes
-      crossed += 1
-    }
+data ModelTray {
+  place: Place = :stack,
+  leaves: Int? = none,
+  wait: Int = 0,
+  gas: Int = 0,
+  chill: Int = 0,
+}
 
-    if left_to_go > 0 {
-      trays[carried].1 += (air + 8).pow(2)
-      left_to_go -= 1
-    }
+fn ModelTray.enter(edit self, place: Place, leaves: Int?) {
+  @place = place
+  @leaves = leaves
+}
 
-    for waiting in window {
-      trays[waiting].0 += 1
-      trays[waiting].1 += ((22 + air) / 2 + 8).pow(2)
+fn ModelTray.move_on(edit self, lane: Lane, minute: Int) {
+  match (@place, lane) {
+    (:mixer, :dug_up) => @enter(:hoist, minute + 3)
+    (:mixer, :reopened) => @enter(:passage, minute + 2)
+    (:mixer, :rested) => @enter(:rack, minute + 60)
+    (:hoist, _) => @enter(:window, none)
+    (:passage | :rack, _) => @enter(:doorstep, none)
+    (:plank, _) => @enter(:flue, minute + 12)
+    (:lane, _) => @enter(:hearth, minute + 2)
+    (:flue | :hearth, _) => @enter(:oven, minute + 24)
+    else => @enter(:shelf, none)
+  }
+}
+
+fn ModelTray.is_queueing(self) -> Bool { @place is :window | :doorstep }
+
+fn ModelTray.spend_a_minute(edit self, air: Int) {
+  warmth = match @place {
+    :stack | :mixer | :oven | :shelf => return
+    :hoist | :passage | :rack => 22
+    :window | :doorstep => (22 + air) / 2
+    :plank | :lane => air
+    :flue | :hearth => 32
+  }
+
+  @gas += (warmth + 8).pow(2)
+  if warmth < 14 { @chill += 14 - warmth }
+  if @is_queueing() { @wait += 1 }
+}
+
+fn Model.begin_mixing(edit self, minute: Int) {
+  if @trays.any(tray => tray.place == :mixer) { return }
+  next = @trays.find_where(tray => tray.place == :stack) else return
+  pause = hesitations(@settings.seed, :mixer, 24)[next].minutes
+  @trays[next].enter(:mixer, minute + @settings.pace + pause)
+}
+
+fn Model.begin_crossing(edit self, minute: Int) {
+  if @settings.lane == :dug_up and minute < 90 { return }
+  if @trays.any(tray => tray.place is :plank | :lane) { return }
+  oldest = @trays.find_where(tray => tray.is_queueing()) else return
+  newest = @trays.find_last_where(tray => tray.is_queueing()) else return
+  next = if @settings.order == :oldest_first { oldest } else { newest }
+  pause = hesitations(@settings.seed, :carriers, 24)[@crossings].minutes
+  @crossings += 1
+  if @settings.lane == :dug_up {
+    @trays[next].enter(:plank, minute + [22, 18, 15, 12, 10, 8][@settings.hands - 1] + pause)
+  } else {
+    @trays[next].enter(:lane, minute + 2 + pause)
+  }
+}
+
+fn Model.play(edit self, minute: Int) {
+  for edit tray in @trays {
+    if tray.leaves == minute { tray.move_on(@settings.lane, minute) }
+  }
+
+  @begin_mixing(minute)
+  @begin_crossing(minute)
+  for edit tray in @trays { tray.spend_a_minute(18 - @settings.chill) }
+}
+
+fn expect_the_models_night(settings: Settings) {
+  night = Night(settings)
+  journeys = night.as_mixed()
+  var model = Model { settings }
+  for minute in 0..=night.last_baked() {
+    model.play(minute)
+    expect model.trays.all(tray => tray.place == :shelf) == (minute == night.last_baked())
+    for i, tray in model.trays {
+      expect journeys[i].stay_at(minute).place == tray.place
+      expect journeys[i].dough_at(minute + 1) == Loaf { gas: tray.gas, chill: tray.chill }
     }
   }
 
-  trays
+  for i, tray in model.trays {
+    expect journeys[i].loaf == Loaf { gas: tray.gas, chill: tray.chill }
+    expect journeys[i].tray.wait() == tray.wait
+  }
+
+  expect night.total_wait() == model.trays.sum(tray => tray.wait)
+  expect night.longest_wait() == model.trays.map(tray => tray.wait).max()
 }
 
-test "a night agrees with one that's played out minute by minute" (drawn: Settings) {
-  settings = Settings { ..drawn, lane: :dug_up }
-  expect Night(settings).as_mixed().map(journey => (journey.tray.wait(), journey.loaf.gas))
-    == play_out(settings)
+test "a night agrees with one that's played out minute by minute" (settings: Settings) {
+  expect_the_models_night(settings)
+}
+
+test "so does a night with every slider at one of its ends" {
+  expect_the_models_night(Settings {
+    pace: each(8, 18),
+    hands: each(1, 6),
+    chill: each(0, 24),
+    order: each(:oldest_first, :newest_first),
+    lane: each(:dug_up, :reopened, :rested),
+    seed: 999,
+  })
 }
 
 test "the same settings give the same night" (settings: Settings) {
