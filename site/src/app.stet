@@ -7,6 +7,9 @@ import ./species_key { SpeciesKey }
 import ./state/bakery
 import ./state/specimen
 
+// Chance can choose a seed, and nothing else.
+claim never uses Random except [bakery.draw_seed]
+
 view Page() {
   <div class="guide light" on.keydown.escape={specimen.release()}>
     <header class="margin">

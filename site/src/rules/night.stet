@@ -1,5 +1,6 @@
 // A whole night, worked out from its settings. Every plate is drawn from one of these.
 import ./dough { Spell }
+import ./hesitations { hesitations }
 import ./journey { Journey }
 import ./places { Route, route }
 import ./queue { Tray, serve }
@@ -16,6 +17,14 @@ pub type Night { pub readonly settings: Settings, pub readonly journeys: List<Jo
     every i in 0..j {
       @journeys[i].tray.turn.landed <= @journeys[j].tray.turn.taken
     }
+  }
+  // The seed alone says how the mixer hesitates over each batch, and the carriers over each turn.
+  claim every journey in @journeys {
+    hesitations(@settings.seed, :mixer, tray_count).get(journey.number() - 1)
+      == journey.tray.batch.hesitation
+  }
+  claim every i in 0..@journeys.size {
+    hesitations(@settings.seed, :carriers, tray_count).get(i) == @journeys[i].tray.turn.hesitation
   }
 
 pub fn Night.new(settings: Settings) -> Night {
@@ -47,14 +56,6 @@ pub fn Night.new(settings: Settings) -> Night {
     prove every i in 0..turns.size { turns[i].taken == batches[i].queued }
     prove turns.map(turn => turn.taken) == batches.map(batch => batch.queued)
     prove trays.sum(tray => tray.wait()) == 0
-  }
-
-  prove every tray in trays { tray.batch.queued == tray.batch.mixed + way.approach.minutes } by {
-    permutation_all(
-      trays.map(one => one.batch),
-      batches,
-      batch => batch.queued == batch.mixed + way.approach.minutes,
-    )
   }
 
   Night { settings, journeys }
@@ -104,6 +105,20 @@ pub fn Night.total_wait(self) -> Int { @journeys.sum(journey => journey.tray.wai
 
 pub proof fn the_order_never_changes_the_total_wait(settings: Settings, order: Order) {
   claim Night(Settings { ..settings, order }).total_wait() == Night(settings).total_wait()
+}
+
+// This holds however the two nights' other settings differ.
+pub proof fn a_seed_repeats_its_hesitations(first: Night, second: Night) {
+  require first.settings.seed == second.settings.seed
+  claim every one in first.journeys {
+    every other in second.journeys {
+      if one.number() == other.number() { one.tray.batch.hesitation == other.tray.batch.hesitation }
+    }
+  }
+
+  claim every i in 0..tray_count {
+    first.journeys[i].tray.turn.hesitation == second.journeys[i].tray.turn.hesitation
+  }
 }
 
 // The minute at which the last loaf comes out of the oven.

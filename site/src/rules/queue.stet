@@ -33,7 +33,7 @@ pub fn serve(batches: [Batch], turns: [Turn], order: Order) -> List<Tray> {
   claim result.size == turns.size
   claim every i in 0..result.size { result[i].turn == turns[i] }
   claim is_permutation(result.map(tray => tray.batch), batches)
-  claim every tray in result { tray.wait() >= 0 }
+  claim every tray in result { batches.has(tray.batch) and tray.wait() >= 0 }
 
   // The total wait makes no mention of the order.
   claim result.sum(tray => tray.wait())
