@@ -18,6 +18,12 @@ pub type Night { pub readonly settings: Settings, pub readonly journeys: List<Jo
       @journeys[i].tray.turn.landed <= @journeys[j].tray.turn.taken
     }
   }
+  // The trays cross in the order that was chosen.
+  claim every j in 0..@journeys.size {
+    every i in 0..j {
+      may_cross_before(@journeys[i].tray, @journeys[j].tray, @settings.order)
+    }
+  }
   // The seed alone says how the mixer hesitates over each batch, and the carriers over each turn.
   claim every journey in @journeys {
     hesitations(@settings.seed, :mixer, tray_count).get(journey.number() - 1)
@@ -26,6 +32,14 @@ pub type Night { pub readonly settings: Settings, pub readonly journeys: List<Jo
   claim every i in 0..@journeys.size {
     hesitations(@settings.seed, :carriers, tray_count).get(i) == @journeys[i].tray.turn.hesitation
   }
+
+// Newest first lets an older tray go ahead only if the newer one hasn't yet joined the queue.
+spec fn may_cross_before(tray: Tray, other: Tray, order: Order) -> Bool {
+  match order {
+    :oldest_first => tray.batch.number < other.batch.number
+    :newest_first => tray.batch.number > other.batch.number or tray.turn.taken < other.batch.queued
+  }
+}
 
 pub fn Night.new(settings: Settings) -> Night {
   claim never panics
@@ -48,6 +62,14 @@ pub fn Night.new(settings: Settings) -> Night {
   prove journeys.map(journey => journey.number())
     == trays.map(tray => tray.batch).map(batch => batch.number)
   prove journeys.map(journey => journey.tray.wait()) == trays.map(tray => tray.wait())
+
+  // A tray's number leads back to its batch, and so to its age and its hesitation.
+  prove every tray in trays { batches.get(tray.batch.number - 1) == tray.batch }
+  prove every j in 0..trays.size {
+    every i in 0..j { may_cross_before(trays[i], trays[j], settings.order) }
+  }
+
+  prove every i in 0..trays.size { journeys[i].tray == trays[i] }
 
   // An open lane is clear before each batch is ready, so the waits add up to nothing.
   prove if settings.lane != :dug_up {
