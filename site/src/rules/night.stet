@@ -1,10 +1,10 @@
 // A whole night, worked out from its settings. Every plate is drawn from one of these.
 import ./dough { Spell }
 import ./hesitations { hesitations }
-import ./journey { Journey }
-import ./places { Route, route }
+import ./journey { Journey, Stay }
+import ./places { Place, Route, route }
 import ./queue { Tray, serve }
-import ./settings { Order, Pace, Seed, Settings }
+import ./settings { Lane, Order, Pace, Seed, Settings }
 import ./species { Family, Species, identify }
 import ./timetable { mix, plan_turns, tray_count }
 
@@ -32,6 +32,33 @@ pub type Night { pub readonly settings: Settings, pub readonly journeys: List<Jo
   claim every i in 0..@journeys.size {
     hesitations(@settings.seed, :carriers, tray_count).get(i) == @journeys[i].tray.turn.hesitation
   }
+  // Every tray goes the way of tonight's lane, and meets tonight's warmth in each place.
+  claim every journey in @journeys { belongs_to_night(journey, @settings) }
+
+spec fn belongs_to_night(journey: Journey, settings: Settings) -> Bool {
+  journey.stays.map(stay => stay.place) == places_along(settings.lane)
+    and every stay in journey.stays { has_its_places_warmth(stay, 18 - settings.chill) }
+}
+
+spec fn places_along(lane: Lane) -> [Place] {
+  match lane {
+    :dug_up => [:stack, :mixer, :hoist, :window, :plank, :flue, :oven, :shelf]
+    :reopened => [:stack, :mixer, :passage, :doorstep, :lane, :hearth, :oven, :shelf]
+    :rested => [:stack, :mixer, :rack, :doorstep, :lane, :hearth, :oven, :shelf]
+  }
+}
+
+// This doesn't call Place.warmth, so that a slip there can't pass for the truth.
+spec fn has_its_places_warmth(stay: Stay, air: Int) -> Bool {
+  warmth = stay.warmth else return stay.place is :stack | :mixer | :oven | :shelf
+  match stay.place {
+    :hoist | :rack | :passage => warmth == 22
+    :window | :doorstep => warmth == (22 + air) / 2
+    :plank | :lane => warmth == air
+    :flue | :hearth => warmth == 32
+    else => false
+  }
+}
 
 // Newest first lets an older tray go ahead only if the newer one hasn't yet joined the queue.
 spec fn may_cross_before(tray: Tray, other: Tray, order: Order) -> Bool {
@@ -85,7 +112,7 @@ pub fn Night.new(settings: Settings) -> Night {
 
 fn follow(tray: Tray, settings: Settings) -> Journey {
   spec is_prompt = goes_straight_through(tray, route(settings))
-  claim result.tray == tray
+  claim result.tray == tray and belongs_to_night(result, settings)
   claim if is_prompt and settings.lane == :reopened { identify(result.loaf) == :doorstop }
   claim if is_prompt and settings.lane == :rested { identify(result.loaf) == :cottager }
 
