@@ -23,8 +23,28 @@ pub type Journey {
 }
   // The tray is always somewhere, and is never in two places.
   claim every minute in 0..day_end { @stays.count(stay => stay.covers(minute)) == 1 }
+  // The stays begin and end at the tray's own times, so what's proved of those holds of them too.
+  claim keep_to_timetable(@stays, @tray)
   // Its loaf comes of the time and warmth of those same stays, and of nothing else.
   claim @loaf == bake(@stays.filter_map(stay => stay.spell()))
+
+spec fn keep_to_timetable(stays: [Stay], tray: Tray) -> Bool {
+  Tray { batch, turn } = tray
+  baked = turn.loaded + baking_minutes
+  times: [Int] = [
+    0,
+    batch.begun,
+    batch.mixed,
+    batch.queued,
+    turn.taken,
+    turn.landed,
+    turn.loaded,
+    baked,
+    day_end,
+  ]
+  stays.size == 8
+    and every i in 0..8 { stays[i].from == times[i] and stays[i].until == times[i + 1] }
+}
 
 pub fn Journey.new(tray: Tray, route: Route, night_air: Celsius) -> Journey {
   claim result.tray == tray

@@ -1,7 +1,7 @@
 // A whole night, worked out from its settings. Every plate is drawn from one of these.
 import ./dough { Spell }
 import ./hesitations { hesitations }
-import ./journey { Journey, Stay }
+import ./journey { Journey, Stay, day_end }
 import ./places { Place, Route, route }
 import ./queue { Tray, serve }
 import ./settings { Lane, Order, Pace, Seed, Settings }
@@ -16,6 +16,12 @@ pub type Night { pub readonly settings: Settings, pub readonly journeys: List<Jo
   claim every j in 0..@journeys.size {
     every i in 0..j {
       @journeys[i].tray.turn.landed <= @journeys[j].tray.turn.taken
+    }
+  }
+  // The trays are mixed one at a time, in the order of their numbers.
+  claim every one in @journeys {
+    every other in @journeys {
+      if one.number() < other.number() { one.tray.batch.mixed <= other.tray.batch.begun }
     }
   }
   // The trays cross in the order that was chosen.
@@ -156,6 +162,28 @@ pub proof fn the_order_never_changes_the_total_wait(settings: Settings, order: O
   claim Night(Settings { ..settings, order }).total_wait() == Night(settings).total_wait()
 }
 
+pub proof fn a_wait_is_the_time_spent_in_the_queue(night: Night, journey: Journey) {
+  require night.journeys.has(journey)
+  claim journey.tray.wait() == journey.stays.sum(stay => if stay.place is :window | :doorstep {
+    stay.until - stay.from
+  } else {
+    0
+  })
+}
+
+// Plate I relies on this to find the one job that each crew has in hand.
+pub proof fn the_mixer_and_the_crossing_take_one_tray_at_a_time(
+  night: Night,
+  i: Int,
+  j: Int,
+  minute: Int,
+) {
+  require 0 <= i < j < night.journeys.size and 0 <= minute < day_end
+
+  spec place = night.journeys[i].stay_at(minute).place
+  claim if place is :mixer | :plank | :lane { night.journeys[j].stay_at(minute).place != place }
+}
+
 // This holds however the two nights' other settings differ.
 pub proof fn a_seed_repeats_its_hesitations(first: Night, second: Night) {
   require first.settings.seed == second.settings.seed
@@ -177,7 +205,22 @@ pub fn Night.last_baked(self) -> Int {
   @journeys.map(journey => journey.baked()).max() else panic("a night has no trays")
 }
 
-pub fn Night.as_mixed(self) -> List<Journey> { @journeys.sorted_by(journey => journey.number()) }
+pub fn Night.as_mixed(self) -> List<Journey> {
+  // Each plate draws this list, so it has to be the whole night, from tray 1 to tray 24.
+  claim is_permutation(result, @journeys)
+  claim result.map(journey => journey.number()) == range_list(1, tray_count + 1)
+
+  sorted = @journeys.sorted_by(journey => journey.number())
+
+  // Sorting keeps the numbers, and they have only one sorted order.
+  proof permutation_map(sorted, @journeys, journey => journey.number())
+  proof permutation_sorted(
+    sorted.map(journey => journey.number()),
+    range_list(1, tray_count + 1),
+    (a, b) => a < b,
+  )
+  sorted
+}
 
 pub fn Night.count(self, family: Family) -> Int {
   @journeys.count(journey => identify(journey.loaf).family == family)
