@@ -24,6 +24,14 @@ pub fn Spell.gas(self) -> Int { @minutes * (@warmth + 8) * (@warmth + 8) }
 fn Spell.chill(self) -> Int { @minutes * max(0, skinning_point - @warmth) }
 
 pub fn bake(spells: [Spell]) -> Loaf {
+  // That's a spell for every minute of the day, and is too few for the sums to overflow.
+  require spells.size <= 1440
+  claim never panics
+
+  // Every spell counts, and nothing else does.
+  claim result.gas == spells.sum(spell => spell.gas())
+  claim result.chill == spells.sum(spell => spell.chill())
+
   Loaf { gas: spells.sum(spell => spell.gas()), chill: spells.sum(spell => spell.chill()) }
 }
 
@@ -42,4 +50,13 @@ pub proof fn longer_or_warmer_never_rises_less(less: Spell, more: Spell) {
 pub proof fn dough_keeps_rising_while_it_waits(less: Spell, more: Spell) {
   require less.minutes < more.minutes and less.warmth == more.warmth
   claim less.gas() < more.gas()
+}
+
+pub proof fn longer_or_colder_never_chills_less(less: Spell, more: Spell) {
+  require less.minutes <= more.minutes and less.warmth >= more.warmth
+  claim 0 <= less.chill() <= more.chill()
+}
+
+pub proof fn only_time_in_the_cold_chills_dough(spell: Spell) {
+  claim (spell.chill() > 0) == (spell.minutes > 0 and spell.warmth < 14)
 }

@@ -30,6 +30,10 @@ pub fn identify(loaf: Loaf) -> Species {
   claim (result.family == :good) == (80 <= loaf.rise() < 125)
   claim (result.family == :monster) == (loaf.rise() >= 170)
 
+  // The cold has three species of its own, and makes no difference to a doorstop or a monster.
+  claim (result is :shiverer | :nightjar | :bittern)
+    == (loaf.chill >= 400 and 20 <= loaf.rise() < 170)
+
   by_marks(loaf.rise(), loaf.chill >= winter_chill)
 }
 
