@@ -25,6 +25,8 @@ pub type Journey {
   claim every minute in 0..day_end { @stays.count(stay => stay.covers(minute)) == 1 }
   // The stays begin and end at the tray's own times, so what's proved of those holds of them too.
   claim keep_to_timetable(@stays, @tray)
+  // The dough rises somewhere, so there's always a place where it lingered.
+  claim any stay in @stays { stay.warmth is not none and stay.from < stay.until }
   // Its loaf comes of the time and warmth of those same stays, and of nothing else.
   claim @loaf == bake(@stays.filter_map(stay => stay.spell()))
 
@@ -47,6 +49,7 @@ spec fn keep_to_timetable(stays: [Stay], tray: Tray) -> Bool {
 }
 
 pub fn Journey.new(tray: Tray, route: Route, night_air: Celsius) -> Journey {
+  proved require route.crossing.place is :plank | :lane and tray.turn.taken < tray.turn.landed
   claim result.tray == tray
 
   Tray { batch, turn } = tray
@@ -77,6 +80,7 @@ pub fn Journey.baked(self) -> Int { @tray.turn.loaded + baking_minutes }
 
 pub fn Journey.stay_at(self, minute: Int) -> Stay {
   require 0 <= minute < day_end
+  claim never panics
   claim result.covers(minute) and @stays.has(result)
 
   @stays.first_where(stay => stay.covers(minute)) else panic("a tray is nowhere")
@@ -89,6 +93,7 @@ pub fn Journey.rising(self) -> List<Stay> {
 
 // Where the dough lingered, which is the longest of the stays in which it was rising.
 pub fn Journey.longest_stay(self) -> Stay {
+  claim never panics
   claim @rising().has(result) and every stay in @rising() { stay.minutes() <= result.minutes() }
 
   @rising().max_by(stay => stay.minutes()) else panic("the dough took no time to cross")
@@ -96,6 +101,8 @@ pub fn Journey.longest_stay(self) -> Stay {
 
 // The dough as it stands at some minute, which is the loaf that it would make if baked at once.
 pub fn Journey.dough_at(self, minute: Minute) -> Loaf {
+  claim never panics
+
   so_far = @stays.filter(stay => stay.from <= minute)
   bake(so_far.filter_map(stay => Stay { ..stay, until: min(stay.until, minute) }.spell()))
 }

@@ -1,5 +1,5 @@
 // A whole night, worked out from its settings. Every plate is drawn from one of these.
-import ./dough { Spell }
+import ./dough { Spell, longer_or_warmer_never_rises_less }
 import ./hesitations { hesitations }
 import ./journey { Journey, Stay, day_end }
 import ./places { Place, Route, route }
@@ -117,26 +117,42 @@ pub fn Night.new(settings: Settings) -> Night {
 }
 
 fn follow(tray: Tray, settings: Settings) -> Journey {
+  proved require tray.turn.taken < tray.turn.landed
   spec is_prompt = goes_straight_through(tray, route(settings))
   claim result.tray == tray and belongs_to_night(result, settings)
   claim if is_prompt and settings.lane == :reopened { identify(result.loaf) == :doorstop }
   claim if is_prompt and settings.lane == :rested { identify(result.loaf) == :cottager }
 
   journey = Journey(tray, route(settings), settings.night_air())
-  spec outdoors = Spell { minutes: 2 + tray.turn.hesitation.minutes, warmth: settings.night_air() }
-
-  // Only the moment out of doors varies, and eight minutes at 18 °C is too little to matter.
-  prove 0 <= outdoors.gas() <= 5408 by { cases tray.turn.hesitation }
-  prove if is_prompt and settings.lane != :dug_up {
-    journey.stays.filter_map(stay => stay.spell()) == [
-      Spell { minutes: route(settings).approach.minutes, warmth: 22 },
-      Spell { minutes: 0, warmth: (22 + settings.night_air()) / 2 },
-      outdoors,
-      Spell { minutes: 2, warmth: 32 },
-    ]
+  proof if is_prompt and settings.lane != :dug_up {
+    only_a_rest_can_prove_the_dough(journey, settings)
   }
 
   journey
+}
+
+// Only the moment out of doors varies, and eight minutes at 18 °C is too little to matter.
+proof fn only_a_rest_can_prove_the_dough(journey: Journey, settings: Settings) {
+  require belongs_to_night(journey, settings) and settings.lane != :dug_up
+  require goes_straight_through(journey.tray, route(settings))
+
+  spec rise = journey.loaf.rise()
+  claim if settings.lane == :reopened { rise < 20 } else { 80 <= rise < 100 }
+  claim journey.loaf.chill < 400
+
+  (stays, air) = (journey.stays, settings.night_air())
+  indoors = Spell { minutes: route(settings).approach.minutes, warmth: 22 }
+  doorstep = Spell { minutes: 0, warmth: (22 + air) / 2 }
+  outdoors = Spell { minutes: 2 + journey.tray.turn.hesitation.minutes, warmth: air }
+  hearth = Spell { minutes: 2, warmth: 32 }
+  prove stays == [stays[0], stays[1], stays[2], stays[3], stays[4], stays[5], stays[6], stays[7]]
+  prove stays[0].spell() is none and stays[1].spell() is none
+  prove stays[2].spell() == indoors and stays[3].spell() == doorstep
+  prove stays[4].spell() == outdoors and stays[5].spell() == hearth
+  prove stays[6].spell() is none and stays[7].spell() is none
+  prove stays.filter_map(stay => stay.spell()) == [indoors, doorstep, outdoors, hearth]
+  longer_or_warmer_never_rises_less(outdoors, Spell { minutes: 8, warmth: 18 })
+  prove journey.loaf.gas == 900 * indoors.minutes + outdoors.gas() + 3200
 }
 
 spec fn goes_straight_through(tray: Tray, way: Route) -> Bool {
@@ -200,7 +216,9 @@ pub proof fn a_seed_repeats_its_hesitations(first: Night, second: Night) {
 
 // The minute at which the last loaf comes out of the oven.
 pub fn Night.last_baked(self) -> Int {
+  claim never panics
   claim every journey in @journeys { journey.baked() <= result }
+  claim any journey in @journeys { journey.baked() == result }
 
   @journeys.map(journey => journey.baked()).max() else panic("a night has no trays")
 }
@@ -227,9 +245,18 @@ pub fn Night.count(self, family: Family) -> Int {
 }
 
 // A night lasts until six in the morning, or until the hour after its last loaf if that's later.
-pub fn Night.length(self) -> Int { max(480, (@last_baked() / 60 + 1) * 60) }
+pub fn Night.length(self) -> Int {
+  claim never panics
+  claim every journey in @journeys { journey.baked() < result }
+
+  max(480, (@last_baked() / 60 + 1) * 60)
+}
 
 pub fn Night.longest_wait(self) -> Int {
+  claim never panics
+  claim every journey in @journeys { journey.tray.wait() <= result }
+  claim any journey in @journeys { journey.tray.wait() == result }
+
   @journeys.map(journey => journey.tray.wait()).max() else panic("a night has no trays")
 }
 
