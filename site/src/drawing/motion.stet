@@ -4,6 +4,7 @@ import ../rules/journey { Journey, Stay }
 import ../rules/night { Night }
 import ../rules/places { Place }
 import ../rules/queue { Tray }
+import ../rules/timetable { tray_count }
 import ./geometry { Point, fraction, ramp }
 
 // How far through a job someone is, from 0 to 1, and whether they've stopped for the moment.
@@ -48,6 +49,9 @@ pub fn position(journey: Journey, now: F64) -> Point {
 
 // Where a tray enters a place and where it leaves, which are the same if it stands still there.
 pub fn track(place: Place, tray: Tray) -> (Point, Point) {
+  require 1 <= tray.batch.number <= tray_count
+  claim never panics
+
   number = tray.batch.number
   match place {
     :stack => standing(218.0, 350.0 + 3.2 * F64(number))
@@ -70,6 +74,44 @@ fn standing(x: F64, y: F64) -> (Point, Point) { (Point(x, y), Point(x, y)) }
 
 fn pigeonhole(left: Int, pitch: Int, index: Int) -> (Point, Point) {
   standing(F64(left + pitch * (index % 6)), F64(183 + 32 * (index / 6)))
+}
+
+pub proof fn every_track_lies_in_its_place(place: Place, tray: Tray) {
+  require 1 <= tray.batch.number <= tray_count and tray.turn.number >= 1
+  claim lies_in(track(place, tray).0, place) and lies_in(track(place, tray).1, place)
+}
+
+// The part of Plate I that each place has, as measured from scene/houses.stet.
+pub fn lies_in(point: Point, place: Place) -> Bool {
+  Point { x, y } = point
+  match place {
+    :stack => 186.0 <= x <= 252.0 and 340.0 <= y <= 430.0
+    :mixer => 140.0 <= x <= 186.0 and 390.0 <= y <= 400.0
+    :hoist => 28.0 <= x <= 54.0 and 183.0 <= y <= 430.0
+    :window | :rack => 64.0 <= x <= 244.0 and 158.0 <= y <= 284.0
+    :plank => 244.0 <= x <= 556.0 and 220.0 <= y <= 268.0
+    :flue => 559.0 <= x <= 585.0 and 183.0 <= y <= 430.0
+    :passage => 140.0 <= x <= 264.0 and 380.0 <= y <= 430.0
+    :doorstep => 252.0 <= x <= 264.0 and 380.0 <= y <= 430.0
+    :lane => 244.0 <= x <= 556.0 and 380.0 <= y <= 430.0
+    :hearth => 536.0 <= x <= 616.0 and 380.0 <= y <= 430.0
+    :oven => 622.0 <= x <= 698.0 and 363.0 <= y <= 406.0
+    :shelf => 620.0 <= x <= 776.0 and 158.0 <= y <= 284.0
+  }
+}
+
+// The pigeonholes are filled from the left, a shelf at a time, so no two trays share one.
+pub proof fn each_tray_has_its_own_pigeonhole(tray: Tray) {
+  require 1 <= tray.batch.number <= tray_count
+  claim stands_in_pigeonhole(track(:window, tray), 64, 30, tray.batch.number)
+  claim stands_in_pigeonhole(track(:rack, tray), 64, 30, tray.batch.number)
+  claim stands_in_pigeonhole(track(:shelf, tray), 620, 26, tray.batch.number)
+}
+
+spec fn stands_in_pigeonhole(ends: (Point, Point), left: Int, pitch: Int, number: Int) -> Bool {
+  (side, top) = (left + pitch * ((number - 1) % 6), 158 + 32 * ((number - 1) / 6))
+  Point { x, y } = ends.0
+  ends.0 == ends.1 and F64(side) < x < F64(side + pitch) and F64(top) < y < F64(top + 28)
 }
 
 // How far across the lane a baker is, from 0 to 1.

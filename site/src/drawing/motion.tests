@@ -1,5 +1,6 @@
 import ../rules/night { Night }
 import ../rules/settings { Settings }
+import ./geometry { blend }
 
 test "a job stands half done for as long as its hesitation lasts" {
   stay = Stay { place: :plank, from: 100, until: 116, warmth: 8 }
@@ -14,6 +15,30 @@ test "a tray never jumps from one place to the next" (settings: Settings) {
       now = F64(stay.from)
       expect position(journey, now - 0.001).distance(position(journey, now)) < 1.0
     }
+  }
+}
+
+test "a tray is always on the plate, and in its place once it has been lifted there" (
+  settings: Settings,
+) {
+  for journey in Night(settings).journeys {
+    for stay in journey.stays.filter(one => one.minutes() > 0) {
+      for share in [0.0, 0.1, 0.25, 0.5, 0.75, 1.0] {
+        now = blend(F64(stay.from), F64(stay.until), share)
+        point = position(journey, now)
+        expect 0.0 < point.x < 800.0 and 0.0 < point.y < 490.0
+        if share >= 0.25 and now >= F64(stay.from + 1) { expect lies_in(point, stay.place) }
+      }
+    }
+  }
+}
+
+test "a tray goes up the hoist, toward the ovens, and down by the flue" {
+  tray = Night(Settings {}).journeys[0].tray
+  expect track(:hoist, tray).0.y > 300.0 > track(:hoist, tray).1.y
+  expect track(:flue, tray).0.y < 300.0 < track(:flue, tray).1.y
+  for place in [Place.plank, :passage, :lane, :hearth] {
+    expect track(place, tray).0.x < track(place, tray).1.x
   }
 }
 

@@ -12,6 +12,8 @@ import ./timetable { mix, plan_turns, tray_count }
 pub type Night { pub readonly settings: Settings, pub readonly journeys: List<Journey> }
   // No tray is lost, and none is counted twice.
   claim is_permutation(@journeys.map(journey => journey.number()), range_list(1, tray_count + 1))
+  // The turns are numbered in the order that they're taken.
+  claim every i in 0..@journeys.size { @journeys[i].tray.turn.number == i + 1 }
   // The plank never has two trays on it.
   claim every j in 0..@journeys.size {
     every i in 0..j {

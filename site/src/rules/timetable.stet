@@ -73,7 +73,9 @@ pub fn plan_turns(batches: [Batch], route: Route, seed: Seed) -> List<Turn> {
 spec fn are_taken_in_turn(turns: [Turn], batches: [Batch], route: Route) -> Bool {
   turns.size <= batches.size and every j in 0..turns.size {
     turn = turns[j]
-    turn.taken == max(batches[j].queued, if j == 0 { route.opens } else { turns[j - 1].landed })
+    turn.number == j + 1
+      and turn.taken
+        == max(batches[j].queued, if j == 0 { route.opens } else { turns[j - 1].landed })
       and turn.landed == turn.taken + route.crossing.minutes + turn.hesitation.minutes
       and turn.loaded == turn.landed + route.arrival.minutes
       and every i in 0..j { turns[i].landed <= turn.taken }
