@@ -1,4 +1,6 @@
-import test_tabs { BrowserTab, css, open_tab }
+import test_tabs { BoundingBox, BrowserTab, css, open_tab }
+import ./rules/night { Night }
+import ./rules/settings { Settings }
 
 // Opens the guide on a steady night, with 12 minutes a tray, 4 bakers, 8 °C and seed 1.
 pub fn open_steady_night() -> BrowserTab {
@@ -10,3 +12,46 @@ pub fn open_steady_night() -> BrowserTab {
 }
 
 pub fn text_of(tab: BrowserTab, selector: Str) -> Text { tab.texts(css(selector)).join(" | ") }
+
+// These have every lane and both orders. With newest first, a tray's number isn't its turn's.
+pub const sample_nights = [
+  Settings { pace: 9, hands: 2, chill: 12, seed: 77 },
+  Settings { order: :newest_first, seed: 2 },
+  Settings { pace: 15, hands: 1, chill: 22, order: :newest_first, seed: 999 },
+  Settings { pace: 8, chill: 0, lane: :reopened, seed: 40 },
+  Settings { pace: 18, chill: 24, order: :newest_first, lane: :rested, seed: 513 },
+]
+
+// Sets a night up by the controls, as a reader would, and works out what the page should show.
+pub fn open_night(settings: Settings) -> (BrowserTab, Night) {
+  tab = open_tab("/")
+  tab.click("Pause")
+  tab.type("Seed", "{settings.seed}")
+  tab.press("enter")
+  tab.click(settings.order.label)
+  tab.click(settings.lane.label)
+  tab.type("Pace of mixing", "{-settings.pace}")
+  tab.type("Number of hands", "{settings.hands}")
+  tab.type("Chill of the night", "{settings.chill}")
+  (tab, Night(settings))
+}
+
+pub fn open_each_sample_night() -> (BrowserTab, Night) {
+  open_night(sample_nights[each(0..sample_nights.size)])
+}
+
+pub fn attribute_of(tab: BrowserTab, selector: Str, name: Str) -> Text {
+  tab.attribute(css(selector), name) else panic("the element hasn't got that attribute")
+}
+
+// The selectors that find nothing, where each describes one element. Asking about them all at once
+// is much quicker, so they're only tried singly when some are missing.
+pub fn missing(tab: BrowserTab, selectors: [Text]) -> List<Text> {
+  if tab.count(css(selectors.join(", "))) == selectors.size { return [] }
+  selectors.filter(selector => tab.count(css(selector)) != 1)
+}
+
+pub fn encloses(outer: BoundingBox, inner: BoundingBox) -> Bool {
+  outer.x <= inner.x and inner.x + inner.width <= outer.x + outer.width
+    and outer.y <= inner.y and inner.y + inner.height <= outer.y + outer.height
+}

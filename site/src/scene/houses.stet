@@ -92,7 +92,15 @@ view Hoist(x: Int) {
 
 // Four shelves of six, so that every tray has a place of its own.
 view Pigeonholes(left: Int, pitch: Int) {
-  <rect x={left} y="158" width={6 * pitch} height="126" fill="#d8c497" stroke="none"/>
+  <rect
+    class="pigeonholes"
+    x={left}
+    y="158"
+    width={6 * pitch}
+    height="126"
+    fill="#d8c497"
+    stroke="none"
+  />
   for column in 0..=6 { <path class="fine" d="M{left + column * pitch} 158V290"/> }
   for shelf in 0..4 {
     <rect class="wood" x={left} y={186 + 32 * shelf} width={6 * pitch} height="3"/>

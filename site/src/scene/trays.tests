@@ -1,0 +1,58 @@
+import test_tabs { css }
+import ../helpers { attribute_of, encloses, missing, open_each_sample_night, open_steady_night }
+
+with test_tabs
+
+fn tray_at(journey: Journey, minute: Int) -> Text {
+  place = journey.stay_at(minute).place
+  point = position(journey, F64(minute))
+  tray = ".tray[data-tray='{journey.number()}'][data-place={place.name}][transform='translate({point.svg()})']"
+  if minute < journey.tray.batch.mixed { return tray }
+  if minute >= journey.tray.turn.loaded { return "{tray} .whole" }
+  "{tray} .dough[d='{dome(journey.dough_at(minute))}']"
+}
+
+test "all night long, each tray is drawn where it is, with the dough that it has by then" {
+  set_time_limit(120s)
+  (tab, night) = open_each_sample_night()
+  for minute in 0..=night.length() by 60 {
+    tab.type("Time of night", "{minute}")
+    expect tab.count(css(".tray")) == 24
+    expect missing(tab, night.journeys.map(journey => tray_at(journey, minute))) == []
+    expect tab.count(css(".tray .dough, .tray .whole"))
+      == night.journeys.count(journey => journey.tray.batch.mixed <= minute)
+  }
+}
+
+test "a tray crosses the open lane at the height of a baker's hands" {
+  tab = open_steady_night()
+  tab.click("Reopened")
+
+  // Tray 1 crosses from minute 16 to 18. Once it's lifted, it goes 3/8 of the way from 256 to 550.
+  tab.type("Time of night", "17")
+  expect attribute_of(tab, ".tray[data-place=lane]", "transform") == "translate(366.3 398.0)"
+  expect attribute_of(tab, ".carrier .baker", "transform") == "translate(349.3 429.0)"
+}
+
+test "in a real browser, every tray is on the plate, and ends up in a pigeonhole of its own" {
+  set_time_limit(120s)
+  tab = open_steady_night()
+  tab.click("Newest first")
+  for (lane, crossing) in [("Dug up", 140), ("Reopened", 17), ("With a rest", 75)] {
+    tab.click(lane)
+    tab.type("Time of night", "{crossing}")
+    expect tab.count(css(".tray[data-place=plank], .tray[data-place=lane]")) == 1
+    plate = tab.bounding_box(css(".scene"))
+    expect tab.bounding_boxes(css(".tray")).count(tray => encloses(plate, tray)) == 24
+  }
+
+  tab.type("Time of night", "480")
+  shelves = tab.bounding_boxes(css(".pigeonholes"))[1]
+  holes = tab.bounding_boxes(css(".tray")).map(
+    tray => (
+      (6.0 * (tray.x + tray.width / 2.0 - shelves.x) / shelves.width).floor(),
+      (4.0 * (tray.y + tray.height / 2.0 - shelves.y) / shelves.height).floor(),
+    )
+  )
+  expect holes == List.filled_by(24, i => (F64(i % 6), F64(i / 6)))
+}
