@@ -24,3 +24,20 @@ test "no hole breaks through the crust" {
       .all(hole => max(hole.width, hole.height) < depth_inside(hole.centre, face))
   }
 }
+
+test "nor does a monster's cavern" {
+  for rise in 170..600 {
+    cave = cavern(risen_to(rise)) else panic("a monster has no cavern")
+    expect cave.all(corner => depth_inside(corner, outline(risen_to(rise))) > 0.0)
+  }
+}
+
+test "the holes stand tall in a good loaf, and lie flat in a fallen one" {
+  expect holes(risen_to(100)).all(hole => hole.height > hole.width)
+  expect holes(risen_to(260)).all(hole => hole.height < hole.width)
+  expect widest_hole(260) > 0.0
+}
+
+test "the raw seam fades as the dough rises, and a good loaf has none" {
+  expect [10, 30, 55, 80, 200].map(rise => seam(risen_to(rise))) == [1.0, 1.0, 0.5, 0.0, 0.0]
+}
