@@ -1,5 +1,7 @@
 import test_tabs { css }
-import ./helpers { open_steady_night, text_of }
+import ./helpers {
+  encloses, missing, open_each_sample_night, open_steady_night, text_of, whole_loaf,
+}
 
 with test_tabs
 
@@ -30,4 +32,23 @@ test "a seed that's out of range is refused, and the night stays as it was" {
   tab.press("tab")
   expect text_of(tab, ".flock .name") == names
   expect tab.is_visible("Seeds run from 1 to 999.") and tab.value("Seed") == "1"
+}
+
+test "the phone's strip has tonight's loaves, in the order that they were mixed" {
+  set_time_limit(120s)
+  (tab, night) = open_each_sample_night()
+  loaves = night.journeys.map(
+    journey => ".shelf [transform='translate({130 * journey.tray.batch.number})'] {whole_loaf(journey.loaf)}"
+  )
+  tab.resize(390, 800)
+  expect missing(tab, loaves) == []
+}
+
+test "in a real browser, the strip shows only on a phone, and has room for every loaf" {
+  set_time_limit(120s)
+  tab = open_steady_night()
+  expect not tab.is_visible(css(".shelf"))
+  tab.resize(390, 800)
+  strip = tab.bounding_box(css(".shelf"))
+  expect tab.bounding_boxes(css(".shelf .whole")).count(loaf => encloses(strip, loaf)) == 24
 }

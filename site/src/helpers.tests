@@ -1,4 +1,7 @@
 import test_tabs { BoundingBox, BrowserTab, css, open_tab }
+import ./drawing/anatomy { crust, outline }
+import ./drawing/geometry { smooth_loop }
+import ./rules/dough { Loaf }
 import ./rules/night { Night }
 import ./rules/settings { Settings }
 
@@ -49,6 +52,13 @@ pub fn attribute_of(tab: BrowserTab, selector: Str, name: Str) -> Text {
 pub fn missing(tab: BrowserTab, selectors: [Text]) -> List<Text> {
   if tab.count(css(selectors.join(", "))) == selectors.size { return [] }
   selectors.filter(selector => tab.count(css(selector)) != 1)
+}
+
+// A selector for an uncut loaf that has this one's shape and colour.
+pub fn whole_loaf(loaf: Loaf) -> Text {
+  skin = crust(loaf)
+  colour = "hsl({skin.hue} {skin.saturation}% {skin.lightness}%)"
+  ".whole[d='{smooth_loop(outline(loaf))}'][fill='{colour}']"
 }
 
 pub fn encloses(outer: BoundingBox, inner: BoundingBox) -> Bool {

@@ -1,5 +1,7 @@
 import test_tabs { css }
-import ../helpers { open_steady_night, text_of }
+import ../helpers {
+  attribute_of, encloses, missing, open_each_sample_night, open_steady_night, text_of, whole_loaf,
+}
 
 with test_tabs
 
@@ -64,4 +66,54 @@ test "ribbons and hesitations shrink to the scale of a longer night" {
     == "M11.6 1.3L61.2 2.7L61.2 -2.7L11.6 -1.3Z"
   yawn = tab.attribute(css(".ribbon[data-tray='1'] .pause"), "cx") else ""
   expect yawn.to_float()?.to_fixed(2) == "4.76"
+}
+
+// Selectors for all that a tray's row should hold.
+fn row_of(journey: Journey, scale: F64) -> List<Text> {
+  (batch, turn) = (journey.tray.batch, journey.tray.turn)
+  var parts = journey.stays[1..7]
+    .filter(stay => stay.from < stay.until)
+    .map(stay => ".tint-{stay.place.name}[d='{band(journey, stay, scale)}']")
+  for (from, until, hesitation) in [
+    (batch.begun, batch.mixed, batch.hesitation),
+    (turn.taken, turn.landed, turn.hesitation),
+  ] {
+    if hesitation == :steady { continue }
+    (x, radius) = (F64(from + until) / 2.0 * scale, 1.3 + 0.25 * F64(hesitation.minutes))
+    parts.push(".pause[cx='{x}'][r='{radius}']")
+  }
+
+  end = F64(turn.loaded + 24) * scale + 13.0
+  parts.push("[transform='translate({end} 5) scale(.15)'] {whole_loaf(journey.loaf)}")
+  row = ".ribbon[data-tray='{batch.number}'][transform='translate(22 {11 + 13 * batch.number})']"
+  parts.map(part => "{row} {part}")
+}
+
+test "each tray's own row has its stays, its hesitations and its loaf, and nothing more" {
+  set_time_limit(120s)
+  (tab, night) = open_each_sample_night()
+  parts = night.journeys.flat_map(journey => row_of(journey, 408.0 / F64(night.length())))
+  expect missing(tab, parts) == []
+  expect tab.count(css(".stay, .pause, .ribbon .whole")) == parts.size
+  expect tab.texts(css(".tray-number")) == List.filled_by(24, i => "{i + 1}")
+}
+
+test "the hours and the clock's line shrink to that scale too" {
+  tab = open_steady_night()
+  tab.type("Number of hands", "2")
+  tab.type("Time of night", "300")
+
+  // Three in the morning is halfway through ten hours, at 22 + 408 / 2.
+  expect attribute_of(tab, ".now", "transform") == "translate(226.0)"
+  three = tab.attribute(css(".hour", text: "3"), "x") else ""
+  expect three.to_float()?.to_fixed(1) == "226.0"
+}
+
+test "in a real browser, the rows run down the chart from tray 1 to tray 24" {
+  set_time_limit(120s)
+  tab = open_steady_night()
+  tab.click("Newest first")
+  (chart, rows) = (tab.bounding_box(css(".chart")), tab.bounding_boxes(css(".backing")))
+  expect rows.count(row => encloses(chart, row)) == 24
+  for i in 1..24 { expect rows[i - 1].y < rows[i].y }
 }

@@ -1,5 +1,7 @@
 import test_tabs { css }
-import ../helpers { attribute_of, encloses, missing, open_each_sample_night, open_steady_night }
+import ../helpers {
+  attribute_of, encloses, missing, open_each_sample_night, open_steady_night, whole_loaf,
+}
 
 with test_tabs
 
@@ -8,7 +10,7 @@ fn tray_at(journey: Journey, minute: Int) -> Text {
   point = position(journey, F64(minute))
   tray = ".tray[data-tray='{journey.number()}'][data-place={place.name}][transform='translate({point.svg()})']"
   if minute < journey.tray.batch.mixed { return tray }
-  if minute >= journey.tray.turn.loaded { return "{tray} .whole" }
+  if minute >= journey.tray.turn.loaded { return "{tray} {whole_loaf(journey.loaf)}" }
   "{tray} .dough[d='{dome(journey.dough_at(minute))}']"
 }
 
