@@ -11,6 +11,8 @@ pub table Chapter | title: Str              | onward: Str {
 }
 
 pub fn Chapter.settings(self, seed: Seed) -> Settings {
+  claim result.seed == seed
+
   match self {
     :dug_up => Settings { pace: 9, hands: 2, chill: 12, seed }
     :frost => Settings { pace: 9, hands: 2, chill: 23, seed }

@@ -21,6 +21,8 @@ claim every species: Species { identify(type_specimen(species)) == species }
 
 // A night on which the species is sure to appear, whatever the seed.
 pub fn habitat(species: Species, seed: Seed) -> Settings {
+  claim result.seed == seed
+
   match species {
     :doorstop => Settings { lane: :reopened, seed }
     :brick | :cob | :cottager => Settings { hands: 6, pace: 15, seed }

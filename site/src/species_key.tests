@@ -26,3 +26,13 @@ test "one that isn't is found on a night that suits it" {
   expect text_of(tab, ".specimen h3").ends_with("Sour Bittern")
   expect text_of(tab, ".reading") == "10 min a tray | 1 baker | −4 °C"
 }
+
+test "going to find a species keeps the reader's seed, and so does coming back" {
+  tab = open_steady_night()
+  tab.type("Seed", "77")
+  tab.press("enter")
+  tab.click("Find a Sour Bittern")
+  expect tab.value("Seed") == "77"
+  tab.click("Return to the caption’s night")
+  expect tab.value("Seed") == "77"
+}
