@@ -46,3 +46,11 @@ test "a night that was only held to look at a loaf plays on at the next page" {
   tab.click("Let in the frost")
   expect tab.is_visible("Pause")
 }
+
+test "the reopened lane is compared with the reader's own dug-up night" {
+  tab = open_steady_night()
+  tab.click("Take the newest first")
+  tab.click("Reopen the lane")
+  tab.type("Number of hands", "3")
+  expect text_of(tab, "tbody tr") == "Dug up 106.3 min 8 0 | Reopened 0.0 min 0 0"
+}

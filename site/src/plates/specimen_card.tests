@@ -1,5 +1,5 @@
 import test_tabs { css }
-import ../helpers { open_steady_night, text_of }
+import ../helpers { attribute_of, open_steady_night, text_of }
 
 with test_tabs
 
@@ -61,4 +61,35 @@ test "the card's portrait and bars, and the rings in the lane, are those of the 
   // One ring is round the second pigeonhole, and another is over the middle of the plank.
   expect tab.attribute(css(".ring", text: "1 h 12 min"), "transform") == "translate(109.0 176.0)"
   expect tab.attribute(css(".ring", text: "15 min"), "transform") == "translate(415.5 231.0)"
+}
+
+// With newest first, tray 9 takes the fourth turn, and is on the plank at minute 140.
+test "a tray that crosses out of turn is still marked by its own number" {
+  tab = open_steady_night()
+  tab.click("Newest first")
+  tab.click(css(each("#loaf-9", ".ribbon[data-tray='9']", ".tray[data-tray='9']")))
+  expect attribute_of(tab, ".figure[aria-pressed=true]", "id") == "loaf-9"
+  expect attribute_of(tab, ".ribbon.picked", "data-tray") == "9"
+  expect text_of(tab, ".specimen h3") == text_of(tab, "#loaf-9")
+  expect text_of(tab, ".flag") == "9"
+  tab.type("Time of night", "140")
+  expect attribute_of(tab, ".flag", "transform")
+    == attribute_of(tab, ".tray[data-place=plank]", "transform")
+}
+
+test "its trail leads from the mixer to its own pigeonhole, through each place that it stayed in" {
+  tab = open_steady_night()
+  tab.click("Newest first")
+  tab.click(css("#loaf-9"))
+  legs = [
+    "M163.0 395.0L163.0 395.0",
+    "L41.0 400.0L41.0 270.0",
+    "L139.0 215.0L139.0 215.0",
+    "L275.0 238.0L556.0 238.0",
+    "L572.0 238.0L572.0 400.0",
+    "L643.0 376.0L643.0 376.0",
+    "L685.0 215.0L685.0 215.0",
+  ]
+
+  expect attribute_of(tab, ".trail [stroke-dasharray]", "d") == legs.join("")
 }

@@ -36,6 +36,16 @@ test "a tray crosses the open lane at the height of a baker's hands" {
   expect attribute_of(tab, ".carrier .baker", "transform") == "translate(349.3 429.0)"
 }
 
+test "so does one that crosses the plank" {
+  tab = open_steady_night()
+  tab.type("Number of hands", "1")
+
+  // Tray 1 crosses from minute 90 to 112, so it's now 3/8 of the way from 275 to 556.
+  tab.type("Time of night", "101")
+  expect attribute_of(tab, ".tray[data-place=plank]", "transform") == "translate(380.4 238.0)"
+  expect attribute_of(tab, ".carrier .baker", "transform") == "translate(363.4 268.0)"
+}
+
 test "in a real browser, every tray is on the plate, and ends up in a pigeonhole of its own" {
   set_time_limit(120s)
   tab = open_steady_night()
