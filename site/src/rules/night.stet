@@ -104,7 +104,9 @@ pub fn Night.new(settings: Settings) -> Night {
     every i in 0..j { may_cross_before(trays[i], trays[j], settings.order) }
   }
 
+  // So does a journey's, since it keeps its tray.
   prove every i in 0..trays.size { journeys[i].tray == trays[i] }
+  prove every journey in journeys { batches.get(journey.number() - 1) == journey.tray.batch }
 
   // An open lane is clear before each batch is ready, so the waits add up to nothing.
   prove if settings.lane != :dug_up {

@@ -45,6 +45,7 @@ pub fn serve(batches: [Batch], turns: [Turn], order: Order) -> List<Tray> {
   var left: List<Batch> = batches
   var trays = List<Tray>()
   for done, turn in turns {
+    // Each turn moves one batch from those that are left to those that have crossed.
     invariant trays.size == done and left.size == turns.size - done
     invariant is_permutation(trays.map(tray => tray.batch) + left, batches)
     invariant every j in 0..left.size {

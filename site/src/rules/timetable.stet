@@ -17,7 +17,7 @@ pub fn mix(pace: Pace, route: Route, seed: Seed) -> List<Batch> {
   claim every batch in result { batch.queued <= last_queued }
   claim result.size == tray_count and are_mixed_in_turn(result, pace, route)
   claim every i in 0..tray_count {
-    result[i].hesitation == hesitations(seed, :mixer, tray_count)[i]
+    hesitations(seed, :mixer, tray_count).get(i) == result[i].hesitation
   }
 
   var batches = List<Batch>(), begun = 0
@@ -51,7 +51,7 @@ pub fn plan_turns(batches: [Batch], route: Route, seed: Seed) -> List<Turn> {
   claim every turn in result { turn.loaded <= last_loaded }
   claim result.size == batches.size and are_taken_in_turn(result, batches, route)
   claim every i in 0..tray_count {
-    result[i].hesitation == hesitations(seed, :carriers, tray_count)[i]
+    hesitations(seed, :carriers, tray_count).get(i) == result[i].hesitation
   }
 
   var turns = List<Turn>(), clear: Int = route.opens
