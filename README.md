@@ -4,7 +4,7 @@ The lane is dug up, so the bakers pass their dough between upstairs windows, and
 
 Follow the six captions, or move the sliders and see what comes out. Touch a loaf to see where it lingered, and press Escape to put it back. The key at the foot of the page will find you any of the eleven species.
 
-It's written in Stet, whose pages are experimental. It has only been tried in Chromium. Running it needs Node 22.15 or later, and a few of its tests need Chromium.
+It's written in Stet, whose pages are experimental. It has only been tried in Chromium. Running it needs Node 22.15 or later, and some of its tests need Chromium.
 
     stet run --watch    # serves the page
     stet test           # runs the tests
@@ -21,25 +21,51 @@ The brief doesn't say whose the hesitations are. Here each belongs to a turn at 
 
 ## The rules that it keeps
 
-The proofs are for every setting and seed. No claim covers what's drawn, so that's only tested.
+The proofs are for every setting and seed. They stop at the numbers that the views are given, so whatever is on the screen is only tested.
 
-| Rule | Proved | Only tested |
-|-|-|-|
-| Every tray is always somewhere. | A night has each of its 24 trays once. Each is in just one place at every minute, and no two crossings overlap. | Plate I draws each tray in that place, and it never jumps. |
-| All three plates show the same night. | Nothing. The page stores one set of settings, and works out one night from it. | The plates agree on each loaf's shape, on the time, and on the tray that's touched. |
-| A loaf follows only from time and warmth. | A loaf is what its own stays' minutes and warmths bake to. A longer stay makes more gas, and a warmer one no less. | Each place has the right warmth, by a separate model that plays the dug-up night minute by minute. The drawing, which is given only the loaf, has the right shape and crumb. |
-| A seed repeats its hesitations. | Nothing. | The same seed gives the same night, and shows the same hesitations at the same minutes. |
-| Newest first leaves the average wait unchanged, and breeds monsters. | Both orders have the same total wait. The queue takes the oldest or the newest tray that's there, as it's told. | It's told the order that was chosen. On the caption's night, each of the 999 seeds has no monster with oldest first, and at least three with newest first. The average is shown correctly. |
-| Reopening the lane ruins the bread. | Every loaf is then a Lesser Doorstop. With an hour's rest, every one is a Neat Cottager. | The page shows as much. |
+Two kinds of test come up often below. *The model,* in rules/night.tests, plays a night minute by minute on any of the three lanes, and takes only the seed's hesitations from the real rules. *The sample nights,* in helpers.tests, are five that have every lane and both orders. They're set up by the page's controls and then read back.
 
-It's also proved that working out a night never panics. The prover takes it as given that adding up a loaf's gas doesn't overflow inside a claim.
+### Every tray is always somewhere
+
+- **Proved:** A night has each of its 24 trays once. Each is in just one place at every minute, and goes through its lane's places in order. The mixer and the crossing never hold two at once. On Plate I, each track begins and ends within the bounds that were measured for its place, and each tray has a pigeonhole of its own, by the window and on the shelf.
+- **Only tested:** Each stay lasts as long as the model says. A tray keeps to the plate as it moves, never jumps, and has its own place in the oven. Plate I draws every tray where it is, at each hour of the sample nights. In Chromium, each loaf ends up inside its pigeonhole.
+- **Not checked:** The other bounds were measured from the engraving by hand, so no check would notice if, say, the oven were drawn somewhere else.
+
+### All three plates show the same night
+
+- **Proved:** The list that the plates are drawn from has the whole night, from tray 1 to tray 24. The night lasts until every loaf is baked, and its longest wait is some tray's, with none longer.
+- **Only tested:** The page works out one night from its controls, and gives it to every plate. On the sample nights, each tray's row on Plate II has its own stays and hesitations, and its loaf is the same on all three plates and on the phone's strip. The plates agree on the time, and on the tray that's touched, even one that crosses out of turn.
+
+### A loaf follows only from time and warmth
+
+- **Proved:** Each stay has its place's warmth on that night. A loaf's gas and chill are the sums of its own stays'. A longer stay makes more gas, and a warmer one no less. Only time below 14 °C chills dough, and a longer or colder stay chills it no less. A loaf's family follows from its rise, and it's one of the three winter species just when it has met enough chill and is neither a doorstop nor a monster.
+- **Only tested:** The amounts of gas and chill are the model's at every minute. The species within a family are told apart rightly. Shape, crumb, seam and crust change with the dough as they should, and each loaf of the sample nights is drawn with its own.
+
+### A seed repeats its hesitations
+
+- **Proved:** Two nights with the same seed have the same hesitation over each batch and at each turn, however their other settings differ. The night of a caption, or of a species in the key, has the seed that it's given. The compiler also checks that the page uses chance only to draw a new seed.
+- **Only tested:** Different seeds hesitate differently. The page keeps the reader's seed, and Plates I and II show its hesitations at the right minutes, on every lane.
+
+### Newest first leaves the average wait unchanged, and breeds monsters
+
+- **Proved:** Each turn takes the oldest or the newest tray in the queue, whichever the night's settings say. A tray's wait is the time that it spends there, and both orders have the same total.
+- **Only tested:** On the caption's night, each of the 999 seeds has no monster with oldest first, and at least three with newest first. The average is worked out from the total and shown correctly.
+
+### Reopening the lane ruins the bread
+
+- **Proved:** Every loaf is then a Lesser Doorstop. With an hour's rest, every one is a Neat Cottager.
+- **Only tested:** The page shows as much.
+
+### Panics
+
+It's proved that working out a night never panics. Nor does asking for its length or its longest wait, or where a tray is at any minute of the day, how far it has risen or where it lingered. The views and most of the drawing code are only checked at run time, and one test tries them with random steps.
 
 ## Where things are
 
 Everything is in site/src.
 
-- rules/ works out a night, and has the proofs.
-- drawing/ turns loaves and journeys into coordinates.
+- rules/ works out a night, and has most of the proofs.
+- drawing/ turns loaves and journeys into coordinates, and has the proofs about tracks.
 - state/ has what the reader can change: the settings, the clock, the loaf that's touched and the open caption.
 - plates/ has the three plates, and scene/ has the parts of Plate I.
 - chapters.stet and field_notes.stet have the prose.
