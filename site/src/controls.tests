@@ -2,6 +2,8 @@ import test_tabs { css }
 import ./helpers {
   encloses, missing, open_each_sample_night, open_steady_night, text_of, whole_loaf,
 }
+import ./rules/night { Night }
+import ./words { average_wait }
 
 with test_tabs
 
@@ -32,6 +34,26 @@ test "a seed that's out of range is refused, and the night stays as it was" {
   tab.press("tab")
   expect text_of(tab, ".flock .name") == names
   expect tab.is_visible("Seeds run from 1 to 999.") and tab.value("Seed") == "1"
+}
+
+test "a seed that has been typed holds when a finger goes straight to a slider" {
+  set_time_limit(120s)
+  tab = open_steady_night()
+  tab.type("Seed", "77")
+  tab.finger_down("Number of hands", 160.0, 10.0)
+  tab.finger_move("Number of hands", 2.0, 10.0)
+  tab.finger_up()
+  expect tab.value("Seed") == "77" and tab.value("Number of hands") == "1"
+  expect tab.texts(css(".waits b"))[0] == average_wait(Night(Settings { hands: 1, seed: 77 }))
+}
+
+test "a refusal goes when the present seed is typed again" {
+  tab = open_steady_night()
+  for (typed, refusals) in [("owl", 1), ("1", 0)] {
+    tab.type("Seed", typed)
+    tab.press("enter")
+    expect tab.count(css(".refusal")) == refusals
+  }
 }
 
 test "the phone's strip has tonight's loaves, in the order that they were mixed" {
