@@ -56,6 +56,42 @@ test "a refusal goes when the present seed is typed again" {
   }
 }
 
+type SeedStep = type_another | type_it_again | type_too_much | enter | leave | draw
+
+test "whatever is done to the seed's field, it tells the truth about the plates" {
+  set_time_limit(180s)
+  tab = open_steady_night()
+  steps = SeedStep.all.flat_map(first => SeedStep.all.flat_map(second => [first, second]))
+
+  // A refusal goes back to the seed that was settled before the typing began.
+  var seed: Seed = 1, settled: Seed = 1, is_refused = false
+  for step in steps {
+    match step {
+      :type_another | :type_it_again => {
+        if step == :type_another { seed = seed * 7 % 999 + 1 }
+        tab.type("Seed", "{seed}")
+        is_refused = false
+      }
+      :type_too_much => {
+        tab.type("Seed", "4321")
+        (seed, is_refused) = (settled, true)
+      }
+      :enter => tab.press_in("Seed", "enter")
+      :leave => tab.press_in("Seed", "tab")
+      :draw => {
+        tab.click("Another night")
+        seed = tab.value("Seed").to_int() else panic("no seed was drawn")
+        is_refused = false
+      }
+    }
+
+    if step is :enter | :leave | :draw { settled = seed }
+    if step != :type_too_much { expect tab.value("Seed") == "{seed}" }
+    expect tab.texts(css(".waits b"))[0] == average_wait(Night(Settings { seed }))
+    expect tab.is_visible(css(".refusal")) == is_refused
+  }
+}
+
 test "the phone's strip has tonight's loaves, in the order that they were mixed" {
   set_time_limit(120s)
   (tab, night) = open_each_sample_night()
