@@ -93,24 +93,38 @@ view Switches(settings: Settings, on.arrange: Settings) {
   </div>
 }
 
+// What's being typed in the seed's field, and the seed from before the typing began.
+data Draft { typed: Text, earlier: Seed }
+
+// The night follows each key, since a finger can go on to a slider without leaving the field.
 view SeedField(settings: Settings, on.arrange: Settings) {
+  var draft: Draft? = none
   var is_refused = false
 
   fn enter(typed: Str) {
-    @is_refused = true
-    seed = parse_seed(typed) else return
-    @is_refused = false
-    on.arrange(Settings { ..settings, seed })
+    earlier = @draft?.earlier else settings.seed
+    seed = parse_seed(typed)
+    @draft = Draft { typed, earlier }
+    @is_refused = seed is none
+    on.arrange(Settings { ..settings, seed: seed else earlier })
   }
 
   fn draw() {
+    @draft = none
     @is_refused = false
     bakery.draw_seed()
   }
 
   <div class="choice">
     <label for="seed">"Seed"</label>
-    <input id="seed" inputmode="numeric" value="{settings.seed}" on.change={enter(value)}/>
+    <input
+      id="seed"
+      inputmode="numeric"
+      value={@draft?.typed else "{settings.seed}"}
+      on.input={enter(value)}
+      on.keydown.enter={@draft = none}
+      on.blur={@draft = none}
+    />
     <button on.click={draw()}>"Another night"</button>
   </div>
   if @is_refused {
