@@ -68,3 +68,14 @@ test "in a real browser, every tray is on the plate, and ends up in a pigeonhole
   )
   expect holes == List.filled_by(24, i => (F64(i % 6), F64(i / 6)))
 }
+
+test "a tray at the foot of the flue still has raw dough" {
+  tab = open_steady_night()
+
+  // Tray 1 is lifted into the oven between minutes 114 and 115.
+  tab.type("Time of night", "114")
+  expect attribute_of(tab, ".tray[data-tray='1']", "transform") == "translate(572.0 400.0)"
+  expect tab.count(css(".tray[data-tray='1'] .dough")) == 1
+  tab.type("Time of night", "115")
+  expect tab.count(css(".tray[data-tray='1'] .whole")) == 1
+}
