@@ -1,4 +1,6 @@
 import test_tabs { css }
+import ../drawing/geometry { Point }
+import ../drawing/motion { lies_in }
 import ../helpers {
   attribute_of, encloses, missing, open_each_sample_night, open_steady_night, whole_loaf,
 }
@@ -78,4 +80,24 @@ test "a tray at the foot of the flue still has raw dough" {
   expect tab.count(css(".tray[data-tray='1'] .dough")) == 1
   tab.type("Time of night", "115")
   expect tab.count(css(".tray[data-tray='1'] .whole")) == 1
+}
+
+fn translation(transform: Str) -> Point? {
+  (x, y) = (try transform.strip_prefix("translate(")?.strip_suffix(")")).cut(' ')
+  Point(try x.to_float(), try y?.to_float())
+}
+
+test "as a tray goes from place to place, what it holds suits the place where it's drawn" {
+  set_time_limit(120s)
+  (tab, night) = open_each_sample_night()
+  journey = night.journeys[3]
+  tray = ".tray[data-tray='{journey.number()}']"
+  for minute in journey.stays[1..].flat_map(stay => [stay.from, stay.from + 1]) {
+    tab.type("Time of night", "{minute}")
+    point = translation(attribute_of(tab, tray, "transform")) else panic("a tray is nowhere")
+    is_baked = lies_in(point, :oven) or lies_in(point, :shelf)
+    has_dough = minute >= journey.tray.batch.mixed and not is_baked
+    expect tab.is_visible(css("{tray} .whole")) == is_baked
+    expect tab.is_visible(css("{tray} .dough")) == has_dough
+  }
 }
