@@ -25,10 +25,11 @@ view TrayInLane(journey: Journey) {
     on.click={specimen.touch(journey)}
     transform="translate({position(journey, clock.now).svg()})"
   >
-    match @place {
-      :stack | :mixer => {}
-      :oven | :shelf => <g transform="scale(.25 .28)"><WholeLoaf loaf={journey.loaf}/></g>
-      else => <path class="dough" d={dome(journey.dough_at(clock.minute))} fill="#fffaea"/>
+    // The dough is still raw during the minute in which it's lifted into the oven.
+    if clock.minute > journey.tray.turn.loaded {
+      <g transform="scale(.25 .28)"><WholeLoaf loaf={journey.loaf}/></g>
+    } else if clock.minute >= journey.tray.batch.mixed {
+      <path class="dough" d={dome(journey.dough_at(clock.minute))} fill="#fffaea"/>
     }
     <path d="M-13-1l2 4h22l2-4z" fill="#8b9496" stroke-width=".7"/>
   </g>

@@ -12,7 +12,7 @@ fn tray_at(journey: Journey, minute: Int) -> Text {
   point = position(journey, F64(minute))
   tray = ".tray[data-tray='{journey.number()}'][data-place={place.name}][transform='translate({point.svg()})']"
   if minute < journey.tray.batch.mixed { return tray }
-  if minute >= journey.tray.turn.loaded { return "{tray} {whole_loaf(journey.loaf)}" }
+  if minute > journey.tray.turn.loaded { return "{tray} {whole_loaf(journey.loaf)}" }
   "{tray} .dough[d='{dome(journey.dough_at(minute))}']"
 }
 
