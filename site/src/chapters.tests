@@ -32,3 +32,9 @@ test "a steady night has no monsters until the newest tray goes first" {
     expect newest.count(:monster) >= 3 and newest.count(:hurried) > 12
   }
 }
+
+test "in the frost, waits that were far too long before turn out very well" {
+  (mild, cold) = (Night(Chapter.dug_up.settings(1)), Night(Chapter.frost.settings(1)))
+  expect families(mild)[23] == :monster
+  expect families(cold)[23] == :good
+}
