@@ -36,8 +36,8 @@ pub fn Chapter.prose(self) -> Str {
       Here is the same queue, to the minute, in a hard frost. But dough cannot read a clock. It
       knows only time and warmth together.
 
-      The early trays have hardly woken, and waits that were far too long before now turn out very
-      well.
+      The early trays have hardly woken. The monsters are gone, and some waits that were far too
+      long before now turn out very well.
       """
     :steady => """
       A thaw, and four bakers, who keep step with a calmer mixer. Every tray waits about as long as
