@@ -1,6 +1,6 @@
 // A reader who has only a keyboard has to be able to see where they are.
-import test_tabs { BrowserTab, css }
-import ./helpers { open_steady_night }
+import test_tabs { BoundingBox, BrowserTab, css }
+import ./helpers { encloses, open_steady_night }
 
 with test_tabs
 
@@ -23,4 +23,40 @@ test "in a narrow window, one loaf's card doesn't hide the loaves that come afte
   tab.press_in(css("#loaf-1"), "enter")
   for _ in 0..8 { tab.press("tab") }
   expect not focus_is_behind(tab, ".remarks")
+}
+
+// A phone, a laptop that's zoomed to 200%, a tablet and a laptop.
+fn each_window() -> (Int, Int) { each((390, 664), (683, 384), (1024, 700), (1366, 768)) }
+
+fn expect_focus_in_sight(tab: BrowserTab, width: Int, height: Int) {
+  box = tab.bounding_box(css(":focus"))
+  middle = BoundingBox {
+    x: box.x + box.width / 2.0,
+    y: box.y + box.height / 2.0,
+    width: 1.0,
+    height: 1.0,
+  }
+
+  expect encloses(BoundingBox { x: 0.0, y: 0.0, width: F64(width), height: F64(height) }, middle)
+
+  // A loaf may be behind its own card, which has its portrait and its name.
+  covers = ".sliders:not(:focus-within), .aviary:not(:has([aria-pressed=true]:focus)) .remarks:not(:focus-within)"
+  expect not tab.bounding_boxes(css(covers)).any(cover => cover.overlaps(middle))
+}
+
+test "Tab goes through every control, and keeps each in sight" {
+  set_time_limit(180s)
+  (width, height) = each_window()
+  tab = open_steady_night()
+  tab.resize(width, height)
+  tab.press_in(css("#loaf-1"), "enter")
+  tab.focus("Back")
+  var stops = 1
+  while not tab.is_focused(css(".entry:last-child button")) {
+    tab.press("tab")
+    stops += 1
+    expect_focus_in_sight(tab, width, height)
+  }
+
+  expect stops == tab.count(css("button, input"))
 }
