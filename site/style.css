@@ -25,7 +25,7 @@ html, body, .light { background: var(--paper); color: var(--ink) }
 
 /* On a phone, the sliders are docked along the bottom of the screen. */
 @media (width <= 760px) {
-  :root { --dock-height: 6.2rem }
+  :root { --dock-height: 6.2rem; scroll-padding-bottom: var(--dock-height) }
 }
 
 /* An engraving is ink lines, which these classes tint as a colourist would. */

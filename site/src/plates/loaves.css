@@ -92,4 +92,7 @@
   }
 
   .remarks.open { position: sticky; bottom: var(--dock-height) }
+
+  /* The card steps aside while the keyboard is choosing another loaf. */
+  .flock:has([aria-pressed="false"]:focus-visible) + .remarks { position: static }
 }

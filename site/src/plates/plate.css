@@ -8,7 +8,7 @@
   border: 1px solid var(--ink);
   outline: 1px solid var(--rule);
   outline-offset: 3px;
-  scroll-margin-block: 1rem calc(var(--dock-height) + .5rem);
+  scroll-margin-block: 1rem .5rem;
 }
 
 h2 { margin: 0; font-size: 1rem; font-style: italic; font-weight: 400; text-align: center }
