@@ -60,3 +60,23 @@ test "Tab goes through every control, and keeps each in sight" {
 
   expect stops == tab.count(css("button, input"))
 }
+
+test "finding a species takes the keyboard to its loaf" {
+  tab = open_steady_night()
+  tab.press_in("Find a Morning Goldcrust", "enter")
+  expect tab.is_focused("7. Morning Goldcrust")
+}
+
+test "Escape in a card takes the keyboard back to its loaf" {
+  tab = open_steady_night()
+  tab.click(css("#loaf-5"))
+  tab.press_in("Put the loaf back", "escape")
+  expect tab.is_focused(css("#loaf-5"))
+}
+
+test "turning back to the first caption leaves the keyboard on the way forward" {
+  tab = open_steady_night()
+  tab.press_in("Back", "enter")
+  tab.press("enter")
+  expect tab.is_focused("Let in the frost")
+}
