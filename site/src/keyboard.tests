@@ -80,3 +80,27 @@ test "turning back to the first caption leaves the keyboard on the way forward" 
   tab.press("enter")
   expect tab.is_focused("Let in the frost")
 }
+
+// A target for each control, from the one that has the focus to the last.
+fn tab_stops(tab: BrowserTab) -> List<Text> {
+  List.filled_by(tab.count(css("button, input")), i => {
+    if i > 0 { tab.press("tab") }
+    tab.attribute(css(":focus"), "id").map(id => css("#{id}")) else tab.name_of(css(":focus"))
+  })
+}
+
+test "Enter and Escape leave the focus in sight, whichever control they're pressed on" {
+  set_time_limit(240s)
+  (key, width, height) = each(("enter", 390, 664), ("enter", 1366, 768), ("escape", 1366, 768))
+  tab = open_steady_night()
+  tab.resize(width, height)
+  tab.click("Back")
+  tab.type("Number of hands", "1")
+  tab.press_in(css("#loaf-5"), "enter")
+  tab.focus("Return to the caption’s night")
+  for control in tab_stops(tab) {
+    if not tab.is_visible(css(".specimen")) { tab.press_in(css("#loaf-5"), "enter") }
+    tab.press_in(control, key)
+    expect_focus_in_sight(tab, width, height)
+  }
+}
