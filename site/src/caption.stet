@@ -24,12 +24,18 @@ pub view Caption() {
       }
     </p>
     <div class="turning">
-      <button disabled={reading.chapter == :dug_up} on.click={reading.turn(-1)}>"Back"</button>
-      <button class="primary" on.click={reading.turn(1)}>
+      <button disabled={reading.chapter == :dug_up} on.click={turn_back()}>"Back"</button>
+      <button id="onward" class="primary" on.click={reading.turn(1)}>
         {reading.chapter.onward}<span aria-hidden="true">"→"</span>
       </button>
     </div>
   </section>
+}
+
+// On the first page Back is disabled, so it can't keep the focus.
+fn turn_back() {
+  reading.turn(-1)
+  if reading.chapter == :dug_up { Window.focus("onward") }
 }
 
 // Each surprise is worked out afresh from the sliders, so that a doubter can try to undo it.

@@ -42,9 +42,11 @@ fn find(species: Species) {
   }
 
   flock = bakery.tonight.sightings(species)
-  specimen.pick(flock[flock.size / 2])
+  found = flock[flock.size / 2]
+  specimen.pick(found)
 
   // This shows the loaf, with as much of the lane above it as there's room for.
   Window.scroll_into_view("plate-I")
   Window.scroll_into_view("plate-III")
+  Window.focus("loaf-{found.number()}")
 }

@@ -9,7 +9,7 @@ import ./loaf { PerchedLoaf }
 pub view SpecimenCard(journey: Journey, on.close) {
   live species = identify(journey.loaf)
 
-  <article class="specimen" aria-label="Loaf {journey.number()}">
+  <article class="specimen" aria-label="Loaf {journey.number()}" on.keydown.escape={on.close()}>
     <button class="close" aria-label="Put the loaf back" on.click={on.close()}>
       <Icon name={icons.x}/>
     </button>
