@@ -41,7 +41,8 @@ view Figure(journey: Journey) {
   >
     <PerchedLoaf loaf={journey.loaf}/>
     <span class="name">
-      <span class="numbered">"{journey.number()}. "</span>{identify(journey.loaf).title}
+      <span class="numbered">"{journey.number()}. "</span>
+      <span class="title">{identify(journey.loaf).title}</span>
     </span>
   </button>
 }

@@ -1,4 +1,4 @@
-import test_tabs { css }
+import test_tabs { css, open_tab }
 import ../helpers { open_steady_night }
 
 with test_tabs
@@ -31,4 +31,14 @@ test "only loaves that met the cold have blisters" {
   expect tab.count(css(".flock .blisters[d='']")) == 24
   tab.type("Chill of the night", "24")
   expect tab.count(css(".flock .blisters[d='']")) == 0
+}
+
+test "on a phone, a Hollow-crowned Lingerer's name stays clear of the loaf below" {
+  set_time_limit(120s)
+  tab = open_tab("/")
+  tab.click("Pause")
+  tab.resize(390, 664)
+  expect tab.texts(css("#loaf-12 .title")) == ["Hollow-crowned Lingerer"]
+  expect not tab.bounding_box(css("#loaf-12 .title"))
+    .overlaps(tab.bounding_box(css("#loaf-16 .face")))
 }
