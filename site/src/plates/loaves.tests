@@ -1,5 +1,6 @@
 import test_tabs { css, open_tab }
-import ../helpers { open_steady_night }
+import ../helpers { encloses, open_steady_night }
+import ../rules/species { Species }
 
 with test_tabs
 
@@ -41,4 +42,15 @@ test "on a phone, a Hollow-crowned Lingerer's name stays clear of the loaf below
   expect tab.texts(css("#loaf-12 .title")) == ["Hollow-crowned Lingerer"]
   expect not tab.bounding_box(css("#loaf-12 .title"))
     .overlaps(tab.bounding_box(css("#loaf-16 .face")))
+}
+
+test "every species' name fits its own loaf's place, at every width" {
+  set_time_limit(120s)
+  tab = open_steady_night()
+  tab.resize(each(320, 390, 761, 1101, 1440), 800)
+  for species in Species.all {
+    tab.click("Find a {species.title}")
+    places = tab.bounding_boxes(css(".figure"))
+    for i, title in tab.bounding_boxes(css(".figure .title")) { expect encloses(places[i], title) }
+  }
 }
