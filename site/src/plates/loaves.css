@@ -19,7 +19,7 @@
   display: flex;
   flex-direction: column;
   gap: 0;
-  justify-content: center;
+  justify-content: start;
   width: 100%;
   height: 100%;
   padding: 0;
@@ -35,9 +35,9 @@
 .name {
   position: relative;
   width: 100%;
-  height: 2.3em;
+  min-height: 2.3em;
   margin-top: .3rem;
-  padding: 0 .25rem;
+  padding: 0 .25rem .14em;
   font-size: .78rem;
   font-style: italic;
   line-height: 1.08;
