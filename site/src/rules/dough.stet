@@ -36,7 +36,13 @@ pub fn bake(spells: [Spell]) -> Loaf {
 }
 
 // How far the loaf rose, as a percentage of just enough.
-pub fn Loaf.rise(self) -> Int { @gas / (perfect_gas / 100) }
+pub fn Loaf.rise(self) -> Int {
+  claim if @gas >= 0 {
+    result * perfect_gas <= 100 * @gas < (result + 1) * perfect_gas
+  }
+
+  @gas / (perfect_gas / 100)
+}
 
 pub fn risen_to(rise: Int, chill: Int = 0) -> Loaf {
   Loaf { gas: rise * (perfect_gas / 100), chill }

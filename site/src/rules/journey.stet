@@ -14,7 +14,12 @@ pub fn Stay.covers(self, minute: Int) -> Bool { @from <= minute < @until }
 pub fn Stay.minutes(self) -> Minutes { @until - @from }
 
 // What the raw dough met during this stay, if there was any.
-pub fn Stay.spell(self) -> Spell? { Spell { minutes: @minutes(), warmth: try @warmth } }
+pub fn Stay.spell(self) -> Spell? {
+  claim result?.warmth == @warmth
+  claim if result is some(spell) { spell.minutes == @until - @from }
+
+  Spell { minutes: @minutes(), warmth: try @warmth }
+}
 
 pub type Journey {
   pub readonly tray: Tray,
@@ -95,6 +100,10 @@ pub fn Journey.rising(self) -> List<Stay> {
 pub fn Journey.longest_stay(self) -> Stay {
   claim never panics
   claim @rising().has(result) and every stay in @rising() { stay.minutes() <= result.minutes() }
+
+  // It's never the oven or the shelf, and no stay of the raw dough is overlooked.
+  claim @stays.has(result) and result.warmth is not none
+  claim every stay in @stays { stay.warmth is none or stay.minutes() <= result.minutes() }
 
   @rising().max_by(stay => stay.minutes()) else panic("the dough took no time to cross")
 }

@@ -191,6 +191,11 @@ pub proof fn a_wait_is_the_time_spent_in_the_queue(night: Night, journey: Journe
   })
 }
 
+pub proof fn a_loaf_is_on_the_shelf_once_it_is_baked(night: Night, journey: Journey, minute: Int) {
+  require night.journeys.has(journey) and 0 <= minute < day_end
+  claim (journey.stay_at(minute).place == :shelf) == (minute >= journey.baked())
+}
+
 // Plate I relies on this to find the one job that each crew has in hand.
 pub proof fn the_mixer_and_the_crossing_take_one_tray_at_a_time(
   night: Night,
