@@ -9,7 +9,9 @@ pub live tonight = Night(@settings)
 
 pub fn arrange(wanted: Settings) { @settings = wanted }
 
-// Draws any seed but the present one.
 pub fn draw_seed() {
+  claim @settings.seed != old @settings.seed
+  claim @settings == Settings { ..old @settings, seed: @settings.seed }
+
   @settings.seed = (@settings.seed + Random.below(998)) % 999 + 1
 }
