@@ -1,6 +1,6 @@
 // A reader who has only a keyboard has to be able to see where they are.
 import test_tabs { BoundingBox, BrowserTab, css }
-import ./helpers { encloses, open_steady_night }
+import ./helpers { encloses, middle, open_steady_night }
 
 with test_tabs
 
@@ -29,19 +29,12 @@ test "in a narrow window, one loaf's card doesn't hide the loaves that come afte
 fn each_window() -> (Int, Int) { each((390, 664), (683, 384), (1024, 700), (1366, 768)) }
 
 fn expect_focus_in_sight(tab: BrowserTab, width: Int, height: Int) {
-  box = tab.bounding_box(css(":focus"))
-  middle = BoundingBox {
-    x: box.x + box.width / 2.0,
-    y: box.y + box.height / 2.0,
-    width: 1.0,
-    height: 1.0,
-  }
-
-  expect encloses(BoundingBox { x: 0.0, y: 0.0, width: F64(width), height: F64(height) }, middle)
+  focus = middle(tab.bounding_box(css(":focus")))
+  expect encloses(BoundingBox { x: 0.0, y: 0.0, width: F64(width), height: F64(height) }, focus)
 
   // A loaf may be behind its own card, which has its portrait and its name.
   covers = ".sliders:not(:focus-within), .aviary:not(:has([aria-pressed=true]:focus)) .remarks:not(:focus-within)"
-  expect not tab.bounding_boxes(css(covers)).any(cover => cover.overlaps(middle))
+  expect not tab.bounding_boxes(css(covers)).any(cover => cover.overlaps(focus))
 }
 
 test "Tab goes through every control, and keeps each in sight" {

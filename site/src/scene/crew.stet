@@ -41,7 +41,7 @@ view Mixer(job: Job?) {
 view PlankCrew(hands: Int, opens: Int, job: Job?) {
   live reach = blend(24.0, 312.0, ramp(clock.now, F64(opens - 4), F64(opens)))
 
-  <rect class="wood" x="244" y="268" width={@reach} height="6"/>
+  <rect class="wood plank" x="244" y="268" width={@reach} height="6"/>
   if clock.minute < opens {
     <RoadMender feet={Point(356.0, 482.0)} swing={(clock.now * 1.2).sin()}/>
     <RoadMender feet={Point(426.0, 482.0)} swing={(clock.now * 1.2).cos()}/>

@@ -3,9 +3,11 @@ import ./hatching { Wash }
 
 pub view Ground(is_dug_up: Bool) {
   <Wash d="M0 430H800V490H0Z" tint="#c4a97c" texture="url(#gravel)"/>
-  for x in 264..536 by 16 {
-    <rect x={x} y="430" width="16" height="9" rx="4" fill="#b3b0a0" stroke-width=".8"/>
-  }
+  <g class="cobbles">
+    for x in 264..536 by 16 {
+      <rect x={x} y="430" width="16" height="9" rx="4" fill="#b3b0a0" stroke-width=".8"/>
+    }
+  </g>
   <Wash d="M12 430H264V440H12ZM536 430H788V440H536Z" tint="#b9ab8c" texture="url(#slanted)"/>
   if is_dug_up { <Trench/> }
   <circle cx="400" cy="473" r="9" fill="#7d8a8c"/>

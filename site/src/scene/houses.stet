@@ -10,7 +10,7 @@ pub view Houses(is_dug_up: Bool) {
 
 // The window stands open while the lane is up, and the door does once it's mended.
 view House(is_dug_up: Bool) {
-  <path d="M14 146H262V430H14Z" fill="#f6e5b9"/>
+  <path class="room" d="M14 146H262V430H14Z" fill="#f6e5b9"/>
   <path d="M22 300H254V430H22Z" fill="url(#boards)" opacity=".45"/>
   <path d="M22 148H254V158H22ZM22 300H254V308H22Z" fill="url(#slanted)" stroke="none"/>
   <Wash
@@ -40,10 +40,8 @@ view MixingRoom() {
   <Signboard x={138} words="MIXING ROOM"/>
   <Hoist x={41}/>
   <Pigeonholes left={64} pitch={30}/>
-  <path
-    class="wood"
-    d="M140 398H186V403H140ZM144 403h4V430h-4zM178 403h4V430h-4zM186 336H246V339H186Z"
-  />
+  <path class="wood bench" d="M140 398H186V403H140ZM144 403h4V430h-4zM178 403h4V430h-4z"/>
+  <path class="wood" d="M186 336H246V339H186Z"/>
   <path
     d="M192 336q-3-14 4-17l-2-4h10l-2 4q7 3 4 17zM211 336q-3-12 4-15l-2-4h9l-2 4q7 3 4 15z"
     fill="#fbf6e6"
@@ -60,7 +58,7 @@ view Bakehouse() {
   <Wash d="M592 52H615V340H592ZM588 44H619V53H588Z" tint="#d98f5f" texture="url(#bricks)"/>
   <Wash d="M592 430V340Q660 296 728 340V430Z" tint="#c9805a" texture="url(#bricks)"/>
   <path d="M616 410V360Q660 326 704 360V410Z" fill="#e9d3a6"/>
-  <path d="M622 406V363Q660 334 698 363V406Z" fill="#6b2c1a"/>
+  <path class="oven" d="M622 406V363Q660 334 698 363V406Z" fill="#6b2c1a"/>
   <path d="M622 379H698" stroke="#e8ab55"/>
   <path d="M634 414H686V430H634Z" fill="#33261a"/>
   <path
@@ -85,7 +83,12 @@ view Signboard(x: Int, words: Str) {
 
 view Hoist(x: Int) {
   <path d="M{x - 16} 290h32v10h-32z" fill="#f6e5b9" stroke-width=".5"/>
-  <path d="M{x - 13} 170V428M{x + 13} 170V428" stroke-width=".8" stroke-dasharray="3 1.5"/>
+  <path
+    class="ropes"
+    d="M{x - 13} 170V428M{x + 13} 170V428"
+    stroke-width=".8"
+    stroke-dasharray="3 1.5"
+  />
   <circle class="wood" cx={x} cy="170" r="13"/>
   <path class="fine" d="M{x} 150V183M{x - 13} 170h26M{x - 9} 161l18 18M{x + 9} 161l-18 18"/>
 }

@@ -1,9 +1,10 @@
-import test_tabs { css }
+import test_tabs { BoundingBox, css }
 import ../drawing/geometry { Point }
 import ../drawing/motion { lies_in }
 import ../helpers {
-  attribute_of, encloses, missing, open_each_sample_night, open_steady_night, whole_loaf,
+  attribute_of, encloses, middle, missing, open_each_sample_night, open_steady_night, whole_loaf,
 }
+import ../rules/places { Place }
 
 with test_tabs
 
@@ -99,5 +100,35 @@ test "as a tray goes from place to place, what it holds suits the place where it
     has_dough = minute >= journey.tray.batch.mixed and not is_baked
     expect tab.is_visible(css("{tray} .whole")) == is_baked
     expect tab.is_visible(css("{tray} .dough")) == has_dough
+  }
+}
+
+// The part of the engraving that's each place, and which of them if there are two. A tray may be
+// this far above it, if it's carried or set down there.
+table engraved(place: Place) -> (Str, Int, F64) {
+  :stack or :passage => (".room", 0, 0.0)
+  :mixer             => (".bench", 0, 5.0)
+  :hoist             => (".ropes", 0, 0.0)
+  :window or :rack   => (".pigeonholes", 0, 0.0)
+  :plank             => (".plank", 0, 35.0)
+  :doorstep or :lane => (".cobbles", 0, 35.0)
+  :flue              => (".ropes", 1, 0.0)
+  :hearth            => (".room", 1, 0.0)
+  :oven              => (".oven", 0, 0.0)
+  :shelf             => (".pigeonholes", 1, 0.0)
+}
+
+test "in a real browser, a tray is drawn where the engraving has its place" {
+  set_time_limit(120s)
+  (tab, night) = open_each_sample_night()
+  journey = night.journeys[3]
+  scale = tab.bounding_box(css(".scene")).width / 800.0
+  for stay in journey.stays.filter(one => one.minutes() >= 2) {
+    tab.type("Time of night", "{min((stay.from + stay.until) / 2, night.length())}")
+    (selector, index, above) = engraved(stay.place)
+    part = tab.bounding_boxes(css(selector))[index]
+    reach = BoundingBox { ..part, y: part.y - above * scale, height: part.height + above * scale }
+    tray = tab.bounding_box(css(".tray[data-tray='{journey.number()}'] > :last-child"))
+    expect encloses(reach, middle(tray))
   }
 }
