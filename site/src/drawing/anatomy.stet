@@ -75,8 +75,8 @@ pub data Hole { centre: Point, width: F64, height: F64 }
 // The holes in the crumb swell with the rise, and are squashed flat once the loaf falls.
 pub fn holes(loaf: Loaf) -> List<Hole> {
   face = outline(loaf)
-  (right, top) =
-    (face.map(corner => corner.x).max() else 0.0, face.map(corner => corner.y).min() else 0.0)
+  right = face.map(corner => corner.x).max() else panic("a loaf has no corners")
+  top = face.map(corner => corner.y).min() else panic("a loaf has no corners")
   squash = blend(1.2, 0.5, risen(loaf, 140, 260))
   var found = List<Hole>()
   for i in 0..90 {
