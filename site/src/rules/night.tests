@@ -127,3 +127,10 @@ test "the same settings give the same night" (settings: Settings) {
   first = Night(settings)
   expect Night(settings) == first
 }
+
+// Newest first can make fewer monsters, but it never spares the unluckiest tray.
+test "newest first never shortens the longest wait" (settings: Settings) {
+  oldest = Night(Settings { ..settings, order: :oldest_first })
+  expect Night(Settings { ..settings, order: :newest_first }).longest_wait()
+    >= oldest.longest_wait()
+}
