@@ -11,6 +11,13 @@ It's written in Stet, whose pages are experimental. It has only been tried in Ch
     stet prove          # proves the claims
     stet release        # writes the site to site/dist
 
+## Questions for the owner
+
+1. **Must newest first breed monsters on every night?** It does on its caption's night, with every seed. But of the 1,650 slider settings with seed 1, it makes more on 1,111, as many on 256 and fewer on 283. The opening night goes from 13 to 10, since a hopeless queue then spares some trays. The page shows the true counts. The alternatives are to say so in the caption, or to narrow the sliders.
+2. **Should a reader's own night be kept?** A reload forgets the sliders and the seed. Turning a page resets the sliders, and so does finding a species that isn't about. Keeping the night in the address would let it be returned to, and shared.
+3. **Should the number of hands matter once the lane is open?** One baker then walks each tray across, so that slider moves and no plate changes. It could be disabled, or the idle bakers could be drawn.
+4. **Should the steady night's bread be good with every seed?** It's all good with most. But with six seeds at most half is good, and seed 614 has only eight good loaves, which blunts both surprises. Shorter hesitations would narrow that spread, but would change every seed's night.
+
 ## How a night goes
 
 From ten o'clock, 24 trays are mixed in turn. Each is hoisted upstairs, waits by the window, crosses the plank, and goes down beside the flue to the oven. The plank goes out at half past eleven, and takes one tray at a time. More hands make it quicker. Once the lane is reopened, one baker walks each tray across, and the number of hands makes no difference.
@@ -18,6 +25,8 @@ From ten o'clock, 24 trays are mixed in turn. Each is hoisted upstairs, waits by
 A tray's *wait* is its time in the queue, so a deliberate rest is shown separately. The yeast is invented: in each minute, dough makes gas by the square of its warmth above −8 °C.
 
 The brief doesn't say whose the hesitations are. Here each belongs to a turn at the mixer or the crossing, whichever tray is in hand. That's why the two orders have exactly the same average, and not just nearly.
+
+A seed runs from 1 to 999, and takes effect as it's typed. Anything else is refused, and leaves the seed that there was before the typing.
 
 ## The rules that it keeps
 
@@ -28,33 +37,36 @@ Two kinds of test come up often below. *The model,* in rules/night.tests, plays 
 ### Every tray is always somewhere
 
 - **Proved:** A night has each of its 24 trays once. Each is in just one place at every minute, and goes through its lane's places in order. The mixer and the crossing never hold two at once. On Plate I, each track begins and ends within the bounds that were measured for its place, and each tray has a pigeonhole of its own, by the window and on the shelf.
-- **Only tested:** Each stay lasts as long as the model says. A tray keeps to the plate as it moves, never jumps, and has its own place in the oven. Plate I draws every tray where it is, at each hour of the sample nights. In Chromium, each loaf ends up inside its pigeonhole.
-- **Not checked:** The other bounds were measured from the engraving by hand, so no check would notice if, say, the oven were drawn somewhere else.
+- **Only tested:** Each stay lasts as long as the model says. A tray keeps to the plate as it moves, never jumps, and has its own place in the oven. Plate I draws every tray where it is, at each hour of the sample nights. It spends the start of each stay being lifted there, and its dough is raw until it's in the oven. In Chromium, one tray of each sample night is followed through the engraving's own places, and each loaf ends up inside its pigeonhole.
 
 ### All three plates show the same night
 
-- **Proved:** The list that the plates are drawn from has the whole night, from tray 1 to tray 24. The night lasts until every loaf is baked, and its longest wait is some tray's, with none longer.
-- **Only tested:** The page works out one night from its controls, and gives it to every plate. On the sample nights, each tray's row on Plate II has its own stays and hesitations, and its loaf is the same on all three plates and on the phone's strip. The plates agree on the time, and on the tray that's touched, even one that crosses out of turn.
+- **Proved:** The list that the plates are drawn from has the whole night, from tray 1 to tray 24. The night lasts until every loaf is on the shelf, and its longest wait is some tray's, with none longer.
+- **Only tested:** The page works out one night from its controls, and gives it to every plate. On the sample nights, each tray's row on Plate II has its own stays and hesitations, and its loaf is the same on all three plates and on the phone's strip. The plates agree on the time, and on the tray that's touched, even one that crosses out of turn. The counts of each family and species are right.
 
 ### A loaf follows only from time and warmth
 
-- **Proved:** Each stay has its place's warmth on that night. A loaf's gas and chill are the sums of its own stays'. A longer stay makes more gas, and a warmer one no less. Only time below 14 °C chills dough, and a longer or colder stay chills it no less. A loaf's family follows from its rise, and it's one of the three winter species just when it has met enough chill and is neither a doorstop nor a monster.
+- **Proved:** Each stay has its place's warmth on that night. A loaf's gas and chill are the sums of its own stays', with every minute counted, and its rise is in proportion to its gas. Where it lingered is the longest stay of its raw dough. A longer stay makes more gas, and a warmer one no less. Only time below 14 °C chills dough, and a longer or colder stay chills it no less. A loaf's family follows from its rise, and it's one of the three winter species just when it has met enough chill and is neither a doorstop nor a monster.
 - **Only tested:** The amounts of gas and chill are the model's at every minute. The species within a family are told apart rightly. Shape, crumb, seam and crust change with the dough as they should, and each loaf of the sample nights is drawn with its own.
 
 ### A seed repeats its hesitations
 
-- **Proved:** Two nights with the same seed have the same hesitation over each batch and at each turn, however their other settings differ. The night of a caption, or of a species in the key, has the seed that it's given. The compiler also checks that the page uses chance only to draw a new seed.
-- **Only tested:** Different seeds hesitate differently. The page keeps the reader's seed, and Plates I and II show its hesitations at the right minutes, on every lane.
+- **Proved:** Two nights with the same seed have the same hesitation over each batch and at each turn, however their other settings differ. The night of a caption, or of a species in the key, has the seed that it's given. "Another night" always changes the seed, and nothing else. The compiler also checks that the page uses chance only to draw a new seed.
+- **Only tested:** Different seeds hesitate differently. The plates show the seed that's in the field, the page keeps it, and Plates I and II show its hesitations at the right minutes, on every lane.
 
 ### Newest first leaves the average wait unchanged, and breeds monsters
 
 - **Proved:** Each turn takes the oldest or the newest tray in the queue, whichever the night's settings say. A tray's wait is the time that it spends there, and both orders have the same total.
-- **Only tested:** On the caption's night, each of the 999 seeds has no monster with oldest first, and at least three with newest first. The average is worked out from the total and shown correctly.
+- **Only tested:** On the caption's night, each of the 999 seeds has no monster with oldest first, and at least three with newest first. On other nights it may make fewer, but never shortens the longest wait. The average is worked out from the total and shown correctly.
 
 ### Reopening the lane ruins the bread
 
 - **Proved:** Every loaf is then a Lesser Doorstop. With an hour's rest, every one is a Neat Cottager.
-- **Only tested:** The page shows as much.
+- **Only tested:** With every seed, the same sliders gave at least eight good loaves while the lane was up. The page shows the difference.
+
+### The guide can be read and followed
+
+- **Only tested:** What each caption says of its night is true with every seed. Each species' name fits under its loaf, at five widths. Tab keeps every control in sight in four sizes of window, and Enter and Escape never lose the focus. The one exception is that a touched loaf may be behind its own card.
 
 ### Panics
 
