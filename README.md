@@ -11,22 +11,24 @@ It's written in Stet, whose pages are experimental. It has only been tried in Ch
     stet prove          # proves the claims
     stet release        # writes the site to site/dist
 
-## Questions for the owner
-
-1. **Must newest first breed monsters on every night?** It does on its caption's night, with every seed. But of the 1,650 slider settings with seed 1, it makes more on 1,111, as many on 256 and fewer on 283. The opening night goes from 13 to 10, since a hopeless queue then spares some trays. The page shows the true counts. The alternatives are to say so in the caption, or to narrow the sliders.
-2. **Should a reader's own night be kept?** A reload forgets the sliders and the seed. Turning a page resets the sliders, and so does finding a species that isn't about. Keeping the night in the address would let it be returned to, and shared.
-3. **Should the number of hands matter once the lane is open?** One baker then walks each tray across, so that slider moves and no plate changes. It could be disabled, or the idle bakers could be drawn.
-4. **Should the steady night's bread be good with every seed?** It's all good with most. But with six seeds at most half is good, and seed 614 has only eight good loaves, which blunts both surprises. Shorter hesitations would narrow that spread, but would change every seed's night.
-
 ## How a night goes
 
-From ten o'clock, 24 trays are mixed in turn. Each is hoisted upstairs, waits by the window, crosses the plank, and goes down beside the flue to the oven. The plank goes out at half past eleven, and takes one tray at a time. More hands make it quicker. Once the lane is reopened, one baker walks each tray across, and the number of hands makes no difference.
+From ten o'clock, 24 trays are mixed in turn. Each is hoisted upstairs, waits by the window, crosses the plank, and goes down beside the flue to the oven. The plank goes out at half past eleven, and takes one tray at a time. More hands make it quicker. Once the lane is reopened, one baker walks each tray across, and the number of hands makes no difference to the bread. The others idle on Plate I, and the slider says how many.
+
+A tray changes floors only by a hoist, and leaves the oven by its mouth. So does its dotted line. No ring's label covers a baker's aside, and a time of night stays on one line.
 
 A tray's *wait* is its time in the queue, so a deliberate rest is shown separately. The yeast is invented: in each minute, dough makes gas by the square of its warmth above −8 °C.
 
 The brief doesn't say whose the hesitations are. Here each belongs to a turn at the mixer or the crossing, whichever tray is in hand. That's why the two orders have exactly the same average, and not just nearly.
 
-A seed runs from 1 to 999, and takes effect as it's typed. Anything else is refused, and leaves the seed that there was before the typing.
+Newest first doesn't breed monsters on every night. When caption 4's table gives it no more than oldest first, a remark under the table gives the first reason that fits: the lane is open, neither order has a monster, or the queue bred monsters already. The last two give the longest wait under each order.
+
+A seed runs from 1 to 999, and takes effect as it's typed. Anything else is refused, and leaves the seed that there was before the typing. The refusal stays while that text is in the field, and then until the caption or the night next changes.
+
+## Limits
+
+- **A reader's own night isn't kept.** A page turn shows that caption's night, with the same seed. A reload starts afresh, and "Find one" changes the night if its species isn't about.
+- **The steady night isn't good with every seed.** It's all good with 957 of the 999, and luck is part of the lesson.
 
 ## The rules that it keeps
 
