@@ -85,6 +85,11 @@ pub fn Night.new(settings: Settings) -> Night {
   claim if settings.lane == :reopened { are_all(result.journeys, :doorstop) }
   claim if settings.lane == :rested { are_all(result.journeys, :cottager) }
 
+  // Nothing queues on an open lane.
+  claim if settings.lane != :dug_up {
+    every journey in result.journeys { journey.tray.wait() == 0 }
+  }
+
   way = route(settings)
   batches = mix(settings.pace, way, settings.seed)
   turns = plan_turns(batches, way, settings.seed)

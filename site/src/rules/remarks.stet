@@ -1,0 +1,50 @@
+// Why newest first bred no more monsters than oldest first, on a night when it didn't.
+import ./night { Night }
+import ./settings { Settings }
+
+// The longest wait under each order.
+pub data LongestWaits { oldest_first: Int, newest_first: Int }
+
+pub type Remark = no_queue | no_monsters(LongestWaits) | monsters_already(LongestWaits)
+
+pub fn remark_on(settings: Settings) -> Remark? {
+  spec by_oldest = Night(Settings { ..settings, order: :oldest_first })
+  spec by_newest = Night(Settings { ..settings, order: :newest_first })
+  claim never panics
+  claim (result is none) == (by_newest.count(:monster) > by_oldest.count(:monster))
+  claim (result is some(:no_queue)) == (settings.lane != :dug_up)
+  claim if result is some(remark) { is_true_of(remark, by_oldest, by_newest) }
+
+  oldest = Night(Settings { ..settings, order: :oldest_first })
+  newest = Night(Settings { ..settings, order: :newest_first })
+  if newest.count(:monster) > oldest.count(:monster) { return none }
+  if settings.lane != :dug_up { return :no_queue }
+
+  proof monsters_come_of_rising_too_far(oldest)
+  proof monsters_come_of_rising_too_far(newest)
+  waits = LongestWaits { oldest_first: oldest.longest_wait(), newest_first: newest.longest_wait() }
+  if oldest.count(:monster) == 0 { :no_monsters(waits) } else { :monsters_already(waits) }
+}
+
+// What each remark tells the reader about the trays themselves.
+spec fn is_true_of(remark: Remark, oldest: Night, newest: Night) -> Bool {
+  longest = LongestWaits {
+    oldest_first: oldest.longest_wait(),
+    newest_first: newest.longest_wait(),
+  }
+
+  match remark {
+    :no_queue => oldest.longest_wait() == 0 and newest.longest_wait() == 0
+    :no_monsters(waits) =>
+      waits == longest and not rises_too_far(oldest) and not rises_too_far(newest)
+    :monsters_already(waits) => waits == longest and rises_too_far(oldest)
+  }
+}
+
+spec fn rises_too_far(night: Night) -> Bool {
+  any journey in night.journeys { journey.loaf.rise() >= 170 }
+}
+
+proof fn monsters_come_of_rising_too_far(night: Night) {
+  claim (night.count(:monster) > 0) == rises_too_far(night)
+}
