@@ -1,7 +1,7 @@
 /* The caption keeps one height, so that the sliders below it don't move while they're held. */
 .caption {
   display: flex;
-  flex: 0 1 24rem;
+  flex: 0 1 27rem;
   flex-direction: column;
   gap: .5rem;
   padding-top: .7rem;
@@ -38,6 +38,10 @@
 .comparison thead th { font-size: .85rem; font-style: italic }
 .comparison tbody th { text-align: left }
 .comparison tbody td { color: var(--madder); font-weight: 600 }
+
+/* Four lines are kept for the remark, so that nothing moves as it comes and goes. */
+.under-table { flex: none; height: 4.9em; font-size: .9rem; line-height: 1.2 }
+.remark { margin: 0; color: var(--madder); font-style: italic }
 
 .suggestion {
   min-height: 2.5em;

@@ -1,6 +1,7 @@
 // The caption that's open, with its figures and the way to the next.
-import ./chapters { Chapter, suggestion }
+import ./chapters { Chapter, explanation, suggestion }
 import ./rules/night { Night }
+import ./rules/remarks { remark_on }
 import ./rules/settings { Lane, Order, Settings }
 import ./state/bakery
 import ./state/reading
@@ -46,6 +47,9 @@ view Evidence(chapter: Chapter, settings: Settings) {
         <Outcome label={order.label} night={Night(Settings { ..settings, order })}/>
       }
     </Comparison>
+    <div class="under-table">
+      if remark_on(settings) is some(remark) { <p class="remark">{explanation(remark)}</p> }
+    </div>
   } else if chapter == :reopened {
     <Comparison>
       for lane in [Lane.dug_up, Lane.reopened] {

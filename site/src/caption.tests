@@ -1,5 +1,5 @@
-import test_tabs { css, open_tab }
-import ./helpers { open_steady_night, text_of }
+import test_tabs { BrowserTab, css, open_tab }
+import ./helpers { encloses, open_steady_night, text_of }
 
 with test_tabs
 
@@ -53,4 +53,93 @@ test "the reopened lane is compared with the reader's own dug-up night" {
   tab.click("Reopen the lane")
   tab.type("Number of hands", "3")
   expect text_of(tab, "tbody tr") == "Dug up 106.3 min 8 0 | Reopened 0.0 min 0 0"
+}
+
+fn open_newest_first() -> BrowserTab {
+  tab = open_steady_night()
+  tab.click("Take the newest first")
+  tab
+}
+
+fn slide_to_a_hopeless_queue(tab: BrowserTab) {
+  tab.type("Pace of mixing", "-9")
+  tab.type("Number of hands", "2")
+  tab.type("Chill of the night", "12")
+}
+
+test "a queue that bred monsters already is remarked on, until newest first breeds more" {
+  tab = open_newest_first()
+  expect text_of(tab, "tbody td:last-child, .remark") == "0 | 4"
+  slide_to_a_hopeless_queue(tab)
+  tab.click(each("Newest first", "Oldest first"))
+  expect text_of(tab, "tbody td:last-child") == "13 | 10"
+  expect text_of(tab, ".remark")
+    == "This queue bred monsters already. Newest first spares some trays only by leaving others longer. The longest wait is 283 min oldest first, and 528 min newest first."
+  tab.type("Chill of the night", "23")
+  expect text_of(tab, "tbody td:last-child, .remark") == "0 | 7"
+}
+
+test "so is a night with no monster under either order" {
+  tab = open_newest_first()
+  tab.type("Pace of mixing", "-18")
+  tab.type("Number of hands", "6")
+  expect text_of(tab, "tbody td:first-of-type, tbody td:last-child")
+    == "11.8 min | 0 | 11.8 min | 0"
+  expect text_of(tab, ".remark")
+    == "Tonight even the forgotten trays do not rise far enough to become monsters. The longest wait is 67 min oldest first, and 126 min newest first."
+}
+
+test "so is an open lane, with or without a rest" {
+  tab = open_newest_first()
+  for lane in ["Reopened", "With a rest"] {
+    tab.click(lane)
+    expect text_of(tab, ".remark")
+      == "The lane is open and nothing queues, so there is no order to choose."
+  }
+}
+
+test "no other caption has a remark" {
+  tab = open_tab("/")
+  tab.click("Pause")
+  for chapter in Chapter.all {
+    slide_to_a_hopeless_queue(tab)
+    expect tab.is_visible(css(".remark")) == (chapter == :newest)
+    tab.click(chapter.onward)
+  }
+}
+
+test "every remark fits under the table, and no slider moves as it comes and goes" {
+  set_time_limit(180s)
+  tab = open_newest_first()
+  for (width, height) in [(320, 640), (390, 800), (761, 600), (1101, 600), (1440, 900)] {
+    tab.resize(width, height)
+    for (control, key, has_remark) in [
+      ("Number of hands", "home", true),
+      ("Chill of the night", "end", false),
+      ("Number of hands", "end", true),
+      ("Reopened", "enter", true),
+    ] {
+      tab.focus(control)
+      sliders = tab.bounding_boxes(css(".slider input"))
+      tab.press(key)
+      expect tab.bounding_boxes(css(".slider input")) == sliders
+      expect tab.is_visible(css(".remark")) == has_remark
+      if has_remark {
+        expect encloses(tab.bounding_box(css(".under-table")), tab.bounding_box(css(".remark")))
+      }
+    }
+
+    tab.click("Return to the caption’s night")
+  }
+}
+
+test "on a laptop, the sliders are in the same place under every caption" {
+  set_time_limit(120s)
+  tab = open_steady_night()
+  tab.resize(1366, 768)
+  sliders = tab.bounding_boxes(css(".slider input"))
+  for _ in Chapter.all {
+    tab.click(css("#onward"))
+    expect tab.bounding_boxes(css(".slider input")) == sliders
+  }
 }

@@ -1,4 +1,5 @@
 // The captions, and the night that each of them is about.
+import ./rules/remarks { LongestWaits, Remark }
 import ./rules/settings { Seed, Settings }
 
 pub table Chapter | title: Str              | onward: Str {
@@ -71,4 +72,18 @@ pub table suggestion(chapter: Chapter) -> Str {
   :newest   => "Try any slider, or another night. The two averages will not be parted."
   :reopened => "Try any slider you like. None of them can save it."
   :rested   => "The wilder species may still be found, wherever a lane is up."
+}
+
+pub fn explanation(remark: Remark) -> Text {
+  match remark {
+    :no_queue => "The lane is open and nothing queues, so there is no order to choose."
+    :no_monsters(waits) =>
+      "Tonight even the forgotten trays do not rise far enough to become monsters. {longest(waits)}"
+    :monsters_already(waits) =>
+      "This queue bred monsters already. Newest first spares some trays only by leaving others longer. {longest(waits)}"
+  }
+}
+
+fn longest(waits: LongestWaits) -> Text {
+  "The longest wait is {waits.oldest_first} min oldest first, and {waits.newest_first} min newest first."
 }
