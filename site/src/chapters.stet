@@ -79,8 +79,7 @@ pub fn explanation(remark: Remark) -> Text {
     :no_queue => "The lane is open and nothing queues, so there is no order to choose."
     :no_monsters(waits) =>
       "Tonight even the forgotten trays do not rise far enough to become monsters. {longest(waits)}"
-    :monsters_already(waits) =>
-      "This queue bred monsters already. Newest first spares some trays only by leaving others longer. {longest(waits)}"
+    :monsters_already(waits) => "This queue bred monsters already. Newest first spares some trays only by leaving others longer. {longest(waits)}"
   }
 }
 

@@ -2,7 +2,7 @@
 import ./plates/loaf { WholeLoaf }
 import ./rules/settings { Lane, Order, Seed, Settings }
 import ./state/bakery
-import ./words { degrees }
+import ./words { bakers, degrees }
 
 pub view Controls() {
   <section class="controls" aria-label="Tonight’s arrangements">
@@ -26,7 +26,7 @@ view Sliders(settings: Settings, on.arrange: Settings) {
     />
     <Slider
       label="Number of hands"
-      reading={settings.hands.with_noun("baker", "bakers")}
+      reading={bakers(settings)}
       low={1}
       high={6}
       at={settings.hands}

@@ -19,6 +19,18 @@ test "each slider says where it stands, and changes the bread" {
   expect text_of(tab, ".reading") == "18 min a tray | 3 bakers | −4 °C"
 }
 
+test "the count of idlers fits its slider on a phone" {
+  set_time_limit(120s)
+  tab = open_steady_night()
+  tab.click("Reopened")
+  tab.type("Number of hands", "6")
+  for width in [320, 390] {
+    tab.resize(width, 800)
+    expect not tab.overflows_horizontally(css(".reading", text: "6 bakers, 5 idle"))
+    expect not tab.overflows_horizontally(css(".sliders"))
+  }
+}
+
 test "a switch stays down when it's pressed twice" {
   tab = open_steady_night()
   tab.click("Newest first")

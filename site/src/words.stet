@@ -1,9 +1,15 @@
 // How the guide writes its numbers.
 import ./rules/night { Night }
+import ./rules/settings { Settings }
 
 pub fn degrees(celsius: Int) -> Text { "{celsius} °C".replace("-", "−") }
 
 expect degrees(-6) == "−6 °C"
+
+pub fn bakers(settings: Settings) -> Text {
+  hands = settings.hands.with_noun("baker", "bakers")
+  if settings.idlers() == 0 { hands } else { "{hands}, {settings.idlers()} idle" }
+}
 
 pub fn average_wait(night: Night) -> Text {
   "{(F64(night.total_wait()) / F64(night.journeys.size)).to_fixed(1)} min"

@@ -33,3 +33,8 @@ pub data Settings {
 }
 
 pub fn Settings.night_air(self) -> Celsius { 18 - @chill }
+
+// The plank has work for every hand, and an open lane for just one.
+pub fn Settings.idlers(self) -> Int {
+  if @lane == :dug_up { 0 } else { @hands - 1 }
+}

@@ -4,7 +4,7 @@ import ../drawing/motion { Job, carrier_at, job_in }
 import ../rules/night { Night }
 import ../rules/places { route }
 import ../state/clock
-import ./figures { Aside, Baker, Cat, Owl, Pose, RoadMender }
+import ./figures { Aside, Baker, Cat, Idler, Owl, Pose, RoadMender }
 
 pub view Crew(night: Night) {
   live way = route(night.settings)
@@ -19,6 +19,7 @@ pub view Crew(night: Night) {
   }
   <g transform="translate(756 0) scale(-1 1)"><Baker feet={Point(0.0, 430.0)} pose={:holding}/></g>
   <path class="wood" d="M737 430V378q-6-3-5-22h12q1 19-5 22V430Z"/>
+  <Idlers count={night.settings.idlers()}/>
   <Cat feet={Point(206.0, 74.0)}/>
   if @mixing?.hesitation == :owl or @crossing?.hesitation == :owl {
     <Owl feet={Point(738.0, 74.0)}/>
@@ -72,6 +73,15 @@ view Carriers(hands: Int, from: Point, to: Point, job: Job?) {
     </g>
   }
   <Excuse job={job} head={from.toward(to, 0.375).moved(0.0, -69.0)}/>
+}
+
+// The spare bakers sit along the two roofs, where they're in nobody's way.
+const idlers_seats = [166.0, 648.0, 118.0, 696.0, 70.0]
+
+view Idlers(count: Int) {
+  for i in 0..count {
+    <Idler seat={Point(idlers_seats[i], 74.0)} pose={if i % 3 == 0 { :dozing } else { :idle }}/>
+  }
 }
 
 // A sneeze is over too soon to be read, so the words hang in the air until the job is done.

@@ -5,6 +5,7 @@ pub table Pose | arm: Str           | head_tilt: Int {
   idle         | "M0-36Q-3-27 2-21" | 0
   holding      | "M0-36Q6-25 18-26" | 6
   dreaming     | "M0-36Q6-25 18-26" | -28
+  dozing       | "M0-36Q1-24 10-21" | 22
 }
 
 // The stride runs from -1 to 1, and is 0 with the feet together.
@@ -12,19 +13,32 @@ pub view Baker(feet: Point, pose: Pose, stride: F64 = 0.0) {
   <g class="baker" transform="translate({feet.svg()})" stroke-width=".8">
     <Leg swing={-4.0 - 20.0 * stride}/>
     <Leg swing={4.0 + 20.0 * stride}/>
-    <path d="M-4-40Q-9-36-8-24L-8-16H9Q12-30 4-40Z" fill="#fbf6e6"/>
-    <path d="M-8-27H9.5Q11-18 9-9H0Q1-18-1-27M-8-27l-4 3m4-3l-4-2" fill="#e9dcba"/>
-    <g transform="rotate({pose.head_tilt} 0 -40)">
-      <Head/>
-      <path
-        d="M-5-49V-55Q-11-57-7-62Q-4-65-1-63Q3-67 6-63Q12-59 5-55V-49ZM-1-50v-6M2-50v-6"
-        fill="#fffdf4"
-      />
-    </g>
-    <path d="M-4-40H5L2-35Z" fill="#9c3b26" stroke="none"/>
-    <path d={pose.arm} stroke-width="5"/>
-    <path d={pose.arm} stroke="#fbf6e6" stroke-width="3.4"/>
+    <UpperBody pose={pose}/>
   </g>
+}
+
+// A baker with nothing to do sits on the origin, and dangles both legs below it.
+pub view Idler(seat: Point, pose: Pose) {
+  <g class="idler" transform="translate({seat.svg()})" stroke-width=".8">
+    <path d="M0-7H11Q14-7 15-3L17 7L21 8V10L13 11L10 0H0Z" fill="#4f5560"/>
+    <path d="M-7-6H8Q12-6 12-2L10 11L15 13V14H6V1H-7Z" fill="#4f5560"/>
+    <g transform="translate(0 12)"><UpperBody pose={pose}/></g>
+  </g>
+}
+
+view UpperBody(pose: Pose) {
+  <path d="M-4-40Q-9-36-8-24L-8-16H9Q12-30 4-40Z" fill="#fbf6e6"/>
+  <path d="M-8-27H9.5Q11-18 9-9H0Q1-18-1-27M-8-27l-4 3m4-3l-4-2" fill="#e9dcba"/>
+  <g transform="rotate({pose.head_tilt} 0 -40)">
+    <Head/>
+    <path
+      d="M-5-49V-55Q-11-57-7-62Q-4-65-1-63Q3-67 6-63Q12-59 5-55V-49ZM-1-50v-6M2-50v-6"
+      fill="#fffdf4"
+    />
+  </g>
+  <path d="M-4-40H5L2-35Z" fill="#9c3b26" stroke="none"/>
+  <path d={pose.arm} stroke-width="5"/>
+  <path d={pose.arm} stroke="#fbf6e6" stroke-width="3.4"/>
 }
 
 view Leg(swing: F64) {
