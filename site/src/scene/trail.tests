@@ -1,0 +1,34 @@
+import test_tabs { BrowserTab, css }
+import ../drawing/geometry { Point, blend, ramp }
+import ../helpers { attribute_of, open_steady_night, text_of }
+
+with test_tabs
+
+fn parse_point(text: Str) -> Point? {
+  (x, y) = text.cut(' ')
+  Point(try x.to_float(), try y?.to_float())
+}
+
+// The straight stretches of the dotted line that's on show.
+fn dotted_stretches(tab: BrowserTab) -> List<(Point, Point)> {
+  var stretches = List<(Point, Point)>()
+  for run in attribute_of(tab, ".trail [stroke-dasharray]", "d").split('M').list()[1..] {
+    points = run.split('L').list().map(text => parse_point(text) else panic("that isn't a point"))
+    for i in 1..points.size { stretches.push((points[i - 1], points[i])) }
+  }
+
+  stretches
+}
+
+test "a rested loaf's dotted line meets the ceiling only at the two hoists" {
+  tab = open_steady_night()
+  for _ in 0..3 { tab.click(css("#onward")) }
+  tab.click(css("#loaf-10"))
+  crossings = dotted_stretches(tab)
+    .filter(((from, to)) => (from.y < 295.0) != (to.y < 295.0))
+    .map(((from, to)) => blend(from.x, to.x, ramp(295.0, from.y, to.y)))
+  expect crossings.filter(x => x != 41.0 and x != 572.0) == []
+  expect crossings.has(41.0) and crossings.has(572.0)
+  expect text_of(tab, ".outcome")
+    == "Mixed by 12:11 am, in the oven at 1:15 am, and risen to 90% of just enough."
+}
