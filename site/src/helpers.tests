@@ -1,9 +1,9 @@
 import test_tabs { BoundingBox, BrowserTab, css, open_tab }
 import ./drawing/anatomy { crust, outline }
-import ./drawing/geometry { smooth_loop }
+import ./drawing/geometry { Point, smooth_loop }
 import ./rules/dough { Loaf }
 import ./rules/night { Night }
-import ./rules/settings { Settings }
+import ./rules/settings { Lane, Settings }
 
 // Opens the guide on a steady night, with 12 minutes a tray, 4 bakers, 8 °C and seed 1.
 pub fn open_steady_night() -> BrowserTab {
@@ -70,4 +70,22 @@ pub fn encloses(outer: BoundingBox, inner: BoundingBox) -> Bool {
 
 pub fn middle(box: BoundingBox) -> BoundingBox {
   BoundingBox { x: box.x + box.width / 2.0, y: box.y + box.height / 2.0, width: 1.0, height: 1.0 }
+}
+
+// What stands in a tray's way at this point of Plate I, as measured from scene/houses.stet.
+pub fn obstacle_at(point: Point, lane: Lane) -> Text? {
+  Point { x, y } = point
+  if not (22.0 < x < 778.0 and 150.0 < y < 430.0) { return "the roof, the ground or a back wall" }
+
+  // A hatch is only 6 wider than a tray.
+  fits_a_hatch = 38.0 <= x <= 44.0 or 569.0 <= x <= 575.0
+  if 290.0 <= y <= 300.0 and not fits_a_hatch { return "the ceiling" }
+
+  is_open = if lane == :dug_up { 190.0 < y < 274.0 } else { y > 352.0 }
+  if (252.0 <= x <= 264.0 or 536.0 <= x <= 548.0) and not is_open { return "a wall on the lane" }
+
+  // The mouth faces the reader, so a tray comes to it across the oven's front, level with its sill.
+  is_at_mouth = (622.0 <= x <= 698.0 and 363.0 <= y <= 406.0) or (x < 622.0 and 398.0 <= y <= 406.0)
+  if 592.0 <= x <= 728.0 and y > 300.0 and not is_at_mouth { return "the oven's brickwork" }
+  none
 }

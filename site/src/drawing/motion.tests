@@ -1,3 +1,4 @@
+import ../helpers { obstacle_at, sample_nights }
 import ../rules/night { Night }
 import ../rules/settings { Settings }
 import ./geometry { blend }
@@ -31,6 +32,31 @@ test "a tray is always on the plate, and in its place once it has been lifted th
       }
     }
   }
+}
+
+// The steps are too short to pass over any obstacle unseen.
+fn expect_a_clear_way(settings: Settings, number: Int) {
+  journey = Night(settings).as_mixed()[number - 1]
+  for minute in 0..=journey.baked() {
+    var last = position(journey, F64(minute))
+    if [0.5, 1.0].all(later => position(journey, F64(minute) + later) == last) { continue }
+    for step in 1..=200 {
+      point = position(journey, F64(minute) + F64(step) / 200.0)
+      expect obstacle_at(point, settings.lane) is none
+      expect point.distance(last) < 4.0
+      last = point
+    }
+  }
+}
+
+type TrayNumber = Int where 1 <= it <= 24
+
+test "a tray never passes through anything solid" (settings: Settings, number: TrayNumber) {
+  expect_a_clear_way(settings, number)
+}
+
+test "nor does any tray of the sample nights" {
+  expect_a_clear_way(sample_nights[each(0..sample_nights.size)], each(1..=24))
 }
 
 test "a tray goes up the hoist, toward the ovens, and down by the flue" {

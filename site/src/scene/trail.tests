@@ -1,6 +1,6 @@
 import test_tabs { BrowserTab, css }
 import ../drawing/geometry { Point, blend, ramp }
-import ../helpers { attribute_of, open_steady_night, text_of }
+import ../helpers { attribute_of, obstacle_at, open_each_sample_night, open_steady_night, text_of }
 
 with test_tabs
 
@@ -31,4 +31,17 @@ test "a rested loaf's dotted line meets the ceiling only at the two hoists" {
   expect crossings.has(41.0) and crossings.has(572.0)
   expect text_of(tab, ".outcome")
     == "Mixed by 12:11 am, in the oven at 1:15 am, and risen to 90% of just enough."
+}
+
+test "no tray's dotted line passes through anything solid" {
+  set_time_limit(180s)
+  (tab, night) = open_each_sample_night()
+  for number in 1..=24 {
+    tab.click(css("#loaf-{number}"))
+    for (from, to) in dotted_stretches(tab) {
+      for step in 0..=200 {
+        expect obstacle_at(from.toward(to, F64(step) / 200.0), night.settings.lane) is none
+      }
+    }
+  }
 }
