@@ -89,3 +89,15 @@ pub fn obstacle_at(point: Point, lane: Lane) -> Text? {
   if 592.0 <= x <= 728.0 and y > 300.0 and not is_at_mouth { return "the oven's brickwork" }
   none
 }
+
+// Where some parts of Plate I are, in the engraving's own units.
+pub fn on_plate(tab: BrowserTab, selector: Str) -> List<BoundingBox> {
+  boxes = tab.bounding_boxes(css(".scene, {selector}"))
+  (plate, scale) = (boxes[0], 800.0 / boxes[0].width)
+  boxes[1..].map(box => BoundingBox {
+    x: (box.x - plate.x) * scale,
+    y: (box.y - plate.y) * scale,
+    width: box.width * scale,
+    height: box.height * scale,
+  })
+}

@@ -34,6 +34,18 @@ pub fn scatter(index: Int) -> Point {
 
 pub fn fraction(value: F64) -> F64 { value - value.floor() }
 
+// The point that's this share of the way along a line with corners.
+pub fn partway(line: [Point], share: F64) -> Point {
+  lengths = List.filled_by(line.size - 1, i => line[i].distance(line[i + 1]))
+  var left = share * lengths.sum()
+  for i, length in lengths {
+    if left < length { return line[i].toward(line[i + 1], left / length) }
+    left -= length
+  }
+
+  line[line.size - 1]
+}
+
 // A closed curve that passes smoothly through every point.
 pub fn smooth_loop(points: [Point]) -> Text {
   count = points.size
@@ -77,7 +89,7 @@ pub fn depth_inside(point: Point, corners: [Point]) -> F64 {
   if is_inside { nearest } else { 0.0 }
 }
 
-fn distance_to_edge(point: Point, from: Point, to: Point) -> F64 {
+pub fn distance_to_edge(point: Point, from: Point, to: Point) -> F64 {
   (dx, dy) = (to.x - from.x, to.y - from.y)
   share = ramp((point.x - from.x) * dx + (point.y - from.y) * dy, 0.0, dx * dx + dy * dy)
   point.distance(from.toward(to, share))

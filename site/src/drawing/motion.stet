@@ -5,7 +5,7 @@ import ../rules/night { Night }
 import ../rules/places { Place }
 import ../rules/queue { Tray }
 import ../rules/timetable { tray_count }
-import ./geometry { Point, fraction, ramp }
+import ./geometry { Point, fraction, partway, ramp }
 
 // How far through a job someone is, from 0 to 1, and whether they've stopped for the moment.
 pub data Job { done: F64, hesitation: Hesitation, is_paused: Bool }
@@ -38,13 +38,43 @@ pub fn position(journey: Journey, now: F64) -> Point {
   (start, end) = track(stay.place, journey.tray)
   if stay.from == 0 { return start }
 
-  before = track(journey.stay_at(stay.from - 1).place, journey.tray).1
+  // Crossing the lane leaves no time for the hoist, so a tray comes down as its rest ends.
+  if stay.place == :rack and now > F64(stay.until - 1) {
+    return partway(way_out(:rack, journey.tray), fraction(now))
+  }
+
+  before = way_out(journey.stay_at(stay.from - 1).place, journey.tray)
+  lift = before[before.size - 1..] + way_in(stay.place, journey.tray)
   if start == end {
-    return before.toward(start, ramp(now, F64(stay.from), F64(stay.from + 1)))
+    return partway(lift, ramp(now, F64(stay.from), F64(stay.from + 1)))
   }
 
   done = Job(stay, journey.hesitation_in(stay.place), now).done
-  before.toward(start, ramp(done, 0.0, lifting)).toward(end, ramp(done, lifting, 1.0))
+  partway(lift, ramp(done, 0.0, lifting)).toward(end, ramp(done, lifting, 1.0))
+}
+
+const bench = Point(163.0, 395.0)
+const hoist_foot = Point(41.0, 400.0)
+const hoist_head = Point(41.0, 270.0)
+const door = Point(256.0, 398.0)
+const flue_foot = Point(572.0, 400.0)
+const oven_mouth = Point(626.0, 400.0)
+
+// The corners that a tray turns as it's lifted into a place, and then the start of its track.
+pub fn way_in(place: Place, tray: Tray) -> List<Point> {
+  start = track(place, tray).0
+  match place {
+    :rack => [hoist_foot, hoist_head, start]
+    :oven => [oven_mouth, start]
+    :shelf => [oven_mouth, flue_foot, Point(572.0, 279.0), Point(620.0, 279.0), start]
+    else => [start]
+  }
+}
+
+// The end of a tray's track, and then any corners that it turns before its stay is over.
+pub fn way_out(place: Place, tray: Tray) -> List<Point> {
+  end = track(place, tray).1
+  if place == :rack { [end, hoist_head, hoist_foot, bench, door] } else { [end] }
 }
 
 // Where a tray enters a place and where it leaves, which are the same if it stands still there.
@@ -55,14 +85,14 @@ pub fn track(place: Place, tray: Tray) -> (Point, Point) {
   number = tray.batch.number
   match place {
     :stack => standing(218.0, 350.0 + 3.2 * F64(number))
-    :mixer => standing(163.0, 395.0)
-    :hoist => (Point(41.0, 400.0), Point(41.0, 270.0))
+    :mixer => (bench, bench)
+    :hoist => (hoist_foot, hoist_head)
     :window | :rack => pigeonhole(79, 30, number - 1)
     :plank => (Point(275.0, 238.0), Point(556.0, 238.0))
-    :flue => (Point(572.0, 238.0), Point(572.0, 400.0))
-    :passage => (Point(175.0, 395.0), Point(256.0, 398.0))
-    :doorstep => standing(256.0, 398.0)
-    :lane => (Point(256.0, 398.0), Point(550.0, 398.0))
+    :flue => (Point(572.0, 238.0), flue_foot)
+    :passage => (Point(175.0, 395.0), door)
+    :doorstep => (door, door)
+    :lane => (door, Point(550.0, 398.0))
     :hearth => (Point(550.0, 398.0), Point(600.0, 400.0))
     :oven =>
       standing(F64(643 + 34 * (tray.turn.number % 2)), F64(376 + 27 * (tray.turn.number / 2 % 2)))

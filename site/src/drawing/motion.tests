@@ -28,8 +28,19 @@ test "a tray is always on the plate, and in its place once it has been lifted th
         now = blend(F64(stay.from), F64(stay.until), share)
         point = position(journey, now)
         expect 0.0 < point.x < 800.0 and 0.0 < point.y < 490.0
-        if share >= 0.25 and now >= F64(stay.from + 1) { expect lies_in(point, stay.place) }
+        place = if stay.place == :rack and share == 1.0 { Place.doorstep } else { stay.place }
+        if share >= 0.25 and now >= F64(stay.from + 1) { expect lies_in(point, place) }
       }
+    }
+  }
+}
+
+test "a resting tray is in its pigeonhole for all but its first minute and its last" (
+  settings: Settings,
+) {
+  for journey in Night(Settings { ..settings, lane: :rested }).journeys {
+    for minute in journey.tray.batch.mixed + 1..journey.tray.batch.queued {
+      expect position(journey, F64(minute)).svg() == track(:rack, journey.tray).0.svg()
     }
   }
 }

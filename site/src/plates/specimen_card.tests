@@ -82,13 +82,13 @@ test "its trail leads from the mixer to its own pigeonhole, through each place t
   tab.click("Newest first")
   tab.click(css("#loaf-9"))
   legs = [
-    "M163.0 395.0L163.0 395.0",
+    "M163.0 395.0",
     "L41.0 400.0L41.0 270.0",
-    "L139.0 215.0L139.0 215.0",
+    "L139.0 215.0",
     "L275.0 238.0L556.0 238.0",
     "L572.0 238.0L572.0 400.0",
-    "L643.0 376.0L643.0 376.0",
-    "L685.0 215.0L685.0 215.0",
+    "L626.0 400.0L643.0 376.0",
+    "M626.0 400.0M572.0 400.0M572.0 279.0L620.0 279.0L685.0 215.0",
   ]
 
   expect attribute_of(tab, ".trail [stroke-dasharray]", "d") == legs.join("")

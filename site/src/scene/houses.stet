@@ -60,6 +60,9 @@ view Bakehouse() {
   <path d="M616 410V360Q660 326 704 360V410Z" fill="#e9d3a6"/>
   <path class="oven" d="M622 406V363Q660 334 698 363V406Z" fill="#6b2c1a"/>
   <path d="M622 379H698" stroke="#e8ab55"/>
+  // These lead from the hoist to the oven's mouth, and past the flue to the shelves.
+  <path class="wood ledge" d="M585 404H622V409H585Z"/>
+  <path class="wood ledge" d="M585 282H620V286H585Z"/>
   <path d="M634 414H686V430H634Z" fill="#33261a"/>
   <path
     d="M638 429q0-8 5-11q0 6 4 7q0-7 6-9q-1 7 5 9q1-6 6-8q-1 6 4 8q1-7 6-8q0 6 8 12z"
@@ -82,7 +85,7 @@ view Signboard(x: Int, words: Str) {
 }
 
 view Hoist(x: Int) {
-  <path d="M{x - 16} 290h32v10h-32z" fill="#f6e5b9" stroke-width=".5"/>
+  <path class="hatch" d="M{x - 16} 290h32v10h-32z" fill="#f6e5b9" stroke-width=".5"/>
   <path
     class="ropes"
     d="M{x - 13} 170V428M{x + 13} 170V428"

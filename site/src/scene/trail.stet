@@ -1,5 +1,6 @@
 // The way that one tray took across Plate I, with a ring wherever its dough rose.
-import ../drawing/motion { position, track }
+import ../drawing/geometry { Point, distance_to_edge }
+import ../drawing/motion { position, track, way_in, way_out }
 import ../rules/journey { Journey, Stay }
 import ../state/clock
 import ../words { duration }
@@ -38,6 +39,20 @@ view Ring(journey: Journey, stay: Stay) {
 
 fn way(journey: Journey) -> Text {
   stays = journey.stays.filter(stay => stay.place != :stack and stay.minutes() > 0)
-  tracks = stays.map(stay => track(stay.place, journey.tray))
-  "M" + tracks.map(((start, end)) => "{start.svg()}L{end.svg()}").join("L")
+  points =
+    stays.flat_map(stay => way_in(stay.place, journey.tray) + way_out(stay.place, journey.tray))
+  var path = "M{points[0].svg()}", drawn = List<(Point, Point)>()
+  for i in 1..points.size {
+    (from, to) = (points[i - 1], points[i])
+    if from == to { continue }
+
+    // Where a tray goes back the way it came, a second row of dots would fill in the first.
+    is_retraced = [from.toward(to, 0.5), to].all(
+      point => drawn.any(((start, end)) => distance_to_edge(point, start, end) < 2.0)
+    )
+    path.add("{if is_retraced { "M" } else { "L" }}{to.svg()}")
+    drawn.push((from, to))
+  }
+
+  path
 }

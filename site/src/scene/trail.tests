@@ -1,6 +1,10 @@
-import test_tabs { BrowserTab, css }
-import ../drawing/geometry { Point, blend, ramp }
-import ../helpers { attribute_of, obstacle_at, open_each_sample_night, open_steady_night, text_of }
+import test_tabs { BoundingBox, BrowserTab, css }
+import ../drawing/geometry { blend, ramp }
+import ../helpers {
+  attribute_of, encloses, obstacle_at, open_each_sample_night, open_steady_night, text_of, on_plate,
+  sample_nights,
+}
+import ../rules/night { Night }
 
 with test_tabs
 
@@ -42,6 +46,33 @@ test "no tray's dotted line passes through anything solid" {
       for step in 0..=200 {
         expect obstacle_at(from.toward(to, F64(step) / 200.0), night.settings.lane) is none
       }
+    }
+  }
+}
+
+test "a tray keeps to its dotted line, from the mixer to the shelf" {
+  set_time_limit(120s)
+  (tab, night) = open_each_sample_night()
+  journey = night.journeys[3]
+  tab.click(css("#loaf-{journey.number()}"))
+  stretches = dotted_stretches(tab)
+  for twentieth in 20 * journey.tray.batch.mixed..=20 * (journey.baked() + 1) {
+    point = position(journey, F64(twentieth) / 20.0)
+    expect stretches.any(((from, to)) => distance_to_edge(point, from, to) < 2.0)
+  }
+}
+
+test "in a real browser, a hatch or a ledge is engraved wherever a tray passes a floor or the flue" {
+  set_time_limit(120s)
+  tab = open_steady_night()
+  (hatches, ledges) = (on_plate(tab, ".hatch"), on_plate(tab, ".ledge"))
+  for settings in sample_nights {
+    journey = Night(settings).journeys[3]
+    for step in 0..=300 * (journey.baked() + 1) {
+      Point { x, y } = position(journey, F64(step) / 300.0)
+      tray = BoundingBox { x: x - 13.0, y, width: 26.0, height: 5.0 }
+      if 291.0 < y < 294.0 { expect hatches.any(hatch => encloses(hatch, tray)) }
+      if 592.0 < x < 615.0 { expect ledges.any(ledge => ledge.overlaps(tray)) }
     }
   }
 }
