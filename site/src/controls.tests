@@ -68,6 +68,20 @@ test "a refusal goes when the present seed is typed again" {
   }
 }
 
+test "a refusal stays while 5000 is in the field, and is gone after Enter and a page turn" {
+  set_time_limit(120s)
+  tab = open_steady_night()
+  tab.type("Seed", "5000")
+  tab.finger_down("Number of hands", 160.0, 10.0)
+  tab.finger_move("Number of hands", 2.0, 10.0)
+  tab.finger_up()
+  expect tab.value("Number of hands") == "1"
+  expect tab.value("Seed") == "5000" and tab.is_visible("Seeds run from 1 to 999.")
+  tab.press_in("Seed", "enter")
+  tab.click("Take the newest first")
+  expect tab.value("Seed") == "1" and not tab.is_visible("Seeds run from 1 to 999.")
+}
+
 type SeedStep = type_another | type_it_again | type_too_much | enter | leave | draw
 
 test "whatever is done to the seed's field, it tells the truth about the plates" {
