@@ -1,4 +1,4 @@
-import test_tabs { css }
+import test_tabs { BrowserTab, css }
 import ./helpers {
   encloses, missing, open_each_sample_night, open_steady_night, text_of, whole_loaf,
 }
@@ -115,6 +115,38 @@ test "whatever is done to the seed's field, it tells the truth about the plates"
     if step != :type_too_much { expect tab.value("Seed") == "{seed}" }
     expect tab.texts(css(".waits b"))[0] == average_wait(Night(Settings { seed }))
     expect tab.is_visible(css(".refusal")) == is_refused
+  }
+}
+
+// These are taken in order from the steady night, so the page turn changes only the caption.
+type Change = order | page_turn | lane | set_back | slider | page_back | find_one
+
+// A finger can make any of these changes and leave the focus in the seed's field.
+fn make_change(tab: BrowserTab, change: Change) {
+  match change {
+    :order => tab.fire_event("Newest first", "click")
+    :page_turn => tab.fire_event("Take the newest first", "click")
+    :lane => tab.fire_event("With a rest", "click")
+    :set_back => tab.fire_event("Return to the caption’s night", "click")
+    :slider => tab.fire_event("Number of hands", "input", value: "5")
+    :page_back => tab.fire_event("Back", "click")
+    :find_one => tab.click("Find a Sour Bittern")
+  }
+}
+
+test "any change of caption or night ends a refusal, unless the refused text is still there" {
+  set_time_limit(120s)
+  key = each("enter", "tab", "shift")
+  tab = open_steady_night()
+  for change in Change.all {
+    tab.type("Seed", "5000")
+    tab.press(key)
+    make_change(tab, change)
+
+    // Finding a loaf takes the focus to it.
+    is_still_typed = key == "shift" and change != :find_one
+    expect tab.value("Seed") == if is_still_typed { "5000" } else { "1" }
+    expect tab.is_visible(css(".refusal")) == is_still_typed
   }
 }
 
