@@ -1,4 +1,12 @@
-.controls { display: grid; gap: .45rem; padding-top: .7rem; border-top: 3px double var(--rule) }
+/* The last row is kept for a refusal, whose going would otherwise shift a column that's scrolled. */
+.controls {
+  display: grid;
+  grid-template-rows: repeat(4, auto) 1.2rem;
+  gap: .45rem;
+  padding-top: .7rem;
+  border-top: 3px double var(--rule);
+}
+
 .sliders { display: grid; gap: .15rem }
 
 .slider {
@@ -17,11 +25,11 @@
 .choice > :first-child { flex: 0 0 2.3rem; font-size: 1rem; font-weight: 400 }
 .choice button { flex: 1 1 auto; padding-inline: .3rem }
 .choice input { flex: 0 0 4rem; width: 4rem; text-align: center }
-.refusal { margin: 0; color: var(--madder); font-style: italic }
+.refusal { margin: 0; color: var(--madder); font-style: italic; line-height: 1.2 }
 .shelf { display: none }
 
 @media (width <= 760px) {
-  .controls { order: 1; border: 0 }
+  .controls { grid-template-rows: none; order: 1; border: 0 }
   .choice :is(button, input) { min-height: 2.5rem; font-size: 1rem }
 
   .sliders {

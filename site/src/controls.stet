@@ -2,6 +2,7 @@
 import ./plates/loaf { WholeLoaf }
 import ./rules/settings { Lane, Order, Seed, Settings }
 import ./state/bakery
+import ./state/reading
 import ./words { bakers, degrees }
 
 pub view Controls() {
@@ -111,8 +112,14 @@ view SeedField(settings: Settings, on.arrange: Settings) {
 
   fn draw() {
     @draft = none
-    @is_refused = false
     bakery.draw_seed()
+  }
+
+  // A refusal stays to say why the field went back, but only until the reader moves on.
+  task end_refusal {
+    restart on settings, reading.chapter
+
+    if @draft is none { @is_refused = false }
   }
 
   <div class="choice">

@@ -121,14 +121,15 @@ test "whatever is done to the seed's field, it tells the truth about the plates"
 // These are taken in order from the steady night, so the page turn changes only the caption.
 type Change = order | page_turn | lane | set_back | slider | page_back | find_one
 
-// A finger can make any of these changes and leave the focus in the seed's field.
+// In some browsers a button takes no focus, so firing its click leaves the focus in the seed's
+// field.
 fn make_change(tab: BrowserTab, change: Change) {
   match change {
     :order => tab.fire_event("Newest first", "click")
     :page_turn => tab.fire_event("Take the newest first", "click")
     :lane => tab.fire_event("With a rest", "click")
     :set_back => tab.fire_event("Return to the caption’s night", "click")
-    :slider => tab.fire_event("Number of hands", "input", value: "5")
+    :slider => tab.type("Number of hands", "5")
     :page_back => tab.fire_event("Back", "click")
     :find_one => tab.click("Find a Sour Bittern")
   }
@@ -143,11 +144,24 @@ test "any change of caption or night ends a refusal, unless the refused text is 
     tab.press(key)
     make_change(tab, change)
 
-    // Finding a loaf takes the focus to it.
-    is_still_typed = key == "shift" and change != :find_one
+    // The slider and the loaf that's found take the focus, which ends the typing.
+    is_still_typed = key == "shift" and change is not :slider | :find_one
     expect tab.value("Seed") == if is_still_typed { "5000" } else { "1" }
     expect tab.is_visible(css(".refusal")) == is_still_typed
   }
+}
+
+test "in a short window, the slider that ends a refusal stays where it is" {
+  set_time_limit(120s)
+  tab = open_steady_night()
+  tab.resize(1024, 600)
+  tab.type("Seed", "5000")
+  tab.press("enter")
+  tab.scroll_by(css(".refusal"), 0.0, 500.0)
+  tab.focus("Chill of the night")
+  slider = tab.bounding_box("Chill of the night")
+  tab.press("right")
+  expect not tab.is_visible(css(".refusal")) and tab.bounding_box("Chill of the night") == slider
 }
 
 test "the phone's strip has tonight's loaves, in the order that they were mixed" {
