@@ -22,7 +22,11 @@ pub view SpecimenCard(journey: Journey, on.close) {
       for stay in journey.rising() key stay.place { <StayLine journey={journey} stay={stay}/> }
     </ol>
     <p class="outcome">
-      "Mixed by {time_of_day(journey.tray.batch.mixed)}, in the oven at {time_of_day(journey.tray.turn.loaded)}, and risen to "
+      "Mixed by "
+      <span class="time-of-night">{time_of_day(journey.tray.batch.mixed)}</span>
+      ", in the oven at "
+      <span class="time-of-night">{time_of_day(journey.tray.turn.loaded)}</span>
+      ", and risen to "
       <b>"{journey.loaf.rise()}%"</b>
       " of just enough."
     </p>

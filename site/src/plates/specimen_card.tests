@@ -93,3 +93,14 @@ test "its trail leads from the mixer to its own pigeonhole, through each place t
 
   expect attribute_of(tab, ".trail [stroke-dasharray]", "d") == legs.join("")
 }
+
+test "on a laptop, a card keeps 12:01 am on one line" {
+  set_time_limit(120s)
+  tab = open_steady_night()
+  tab.resize(1440, 900)
+  tab.type("Number of hands", "6")
+  tab.type("Chill of the night", "24")
+  tab.click(css("#loaf-2"))
+  expect tab.bounding_box(css(".time-of-night", text: "12:01 am")).height
+    == tab.bounding_box(css(".outcome b")).height
+}
