@@ -104,3 +104,19 @@ test "on a laptop, a card keeps 12:01 am on one line" {
   expect tab.bounding_box(css(".time-of-night", text: "12:01 am")).height
     == tab.bounding_box(css(".outcome b")).height
 }
+
+// The card's lines end at one word after another as the window grows.
+test "every time of night on the page keeps to one line, at any width" {
+  set_time_limit(180s)
+  tab = open_steady_night()
+  tab.click(css("#loaf-2"))
+  words = text_of(tab, "main, header").replace(",", " ").split(' ').list()
+  times = ".time, .time-of-night"
+  expect tab.texts(css(times)).map(time => Text(time.cut(' ').0))
+    == words.filter(word => word.has(':') and word[0].is_digit()).map(word => copy word)
+  for width in 290..=1500 by 20 {
+    tab.resize(width, 900)
+    line = tab.bounding_box(css(".outcome b")).height
+    expect tab.bounding_boxes(css(times)).all(time => time.height < 1.8 * line)
+  }
+}
