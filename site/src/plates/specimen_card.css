@@ -32,6 +32,7 @@ h3 { margin: 0 0 .15rem; font-size: 1.1rem; font-weight: 600; line-height: 1.15 
 }
 
 .longest, .outcome b { color: var(--madder) }
+.time-of-night { white-space: nowrap }
 
 .bar {
   grid-column: 1 / -1;
