@@ -76,3 +76,14 @@ test "in a real browser, a hatch or a ledge is engraved wherever a tray passes a
     }
   }
 }
+
+test "the hoist's label leaves the mixer's long yawn whole" {
+  set_time_limit(120s)
+  tab = open_steady_night()
+  tab.resize(1440, 900)
+  tab.type("Number of hands", "6")
+  tab.type("Chill of the night", "24")
+  tab.click(css("#loaf-2"))
+  expect not tab.bounding_box(css(".ring", text: "3 min"))
+    .overlaps(tab.bounding_box(css(".aside", text: "a long yawn")))
+}
