@@ -1,10 +1,13 @@
 import test_tabs { BoundingBox, BrowserTab, css }
 import ../drawing/geometry { blend, ramp }
 import ../helpers {
-  attribute_of, encloses, obstacle_at, open_each_sample_night, open_steady_night, text_of, on_plate,
-  sample_nights,
+  attribute_of, encloses, obstacle_at, open_each_sample_night, open_night, open_steady_night,
+  text_of, on_plate, sample_nights,
 }
+import ../rules/hesitations { Hesitation }
 import ../rules/night { Night }
+import ../rules/places { Place }
+import ../rules/settings { Settings }
 
 with test_tabs
 
@@ -86,4 +89,39 @@ test "the hoist's label leaves the mixer's long yawn whole" {
   tab.click(css("#loaf-2"))
   expect not tab.bounding_box(css(".ring", text: "3 min"))
     .overlaps(tab.bounding_box(css(".aside", text: "a long yawn")))
+}
+
+// Where each kind of aside hangs, for the mixer and for the carriers.
+fn every_aside(tab: BrowserTab, night: Night) -> List<BoundingBox> {
+  var seen = List<(Place, Hesitation)>(), asides = List<BoundingBox>()
+  for journey in night.journeys {
+    for stay in journey.stays {
+      hesitation = journey.hesitation_in(stay.place)
+      if hesitation == :steady or seen.has((stay.place, hesitation)) { continue }
+      seen.push((stay.place, hesitation))
+      tab.type("Time of night", "{(stay.from + stay.until + 1) / 2}")
+      asides.append(on_plate(tab, ".aside"))
+    }
+  }
+
+  asides
+}
+
+// The slowest nights have the widest rings, whose labels hang lowest.
+test "no ring or label of any tray is where any aside can be" {
+  set_time_limit(240s)
+  slowest = Settings { pace: 8, hands: 1 }
+  (tab, night) = open_night(
+    each(
+      slowest,
+      Settings { ..slowest, order: :newest_first },
+      Settings { lane: :reopened },
+      Settings { lane: :rested },
+    )
+  )
+  asides = every_aside(tab, night)
+  for number in 1..=24 {
+    tab.click(css("#loaf-{number}"))
+    for ring in on_plate(tab, ".ring") { expect asides.filter(aside => aside.overlaps(ring)) == [] }
+  }
 }
