@@ -35,7 +35,7 @@ view Mixer(job: Job?) {
     <path d="M104 410q6-8 13-4q8-5 15 4z" fill="#fffaea" stroke-width=".7"/>
   }
   <path class="wood" d="M100 409H136Q135 424 126 427V430H110V427Q101 424 100 409ZM101 414H135"/>
-  <Excuse job={job} head={Point(92.0, 360.0)}/>
+  <Excuse job={job} head={Point(92.0, 352.0)}/>
 }
 
 // Until the plank can go out, the bakers stand about and watch the digging.

@@ -85,8 +85,11 @@ pub view Owl(feet: Point) {
 pub view Aside(head: Point, words: Str) {
   live half = 4 * words.size + 8
 
+  // It's centred, unless that would hang it over the hoist, whose label reaches to 67.
+  live middle = max(0.0, F64(72 + @half) - head.x)
+
   <g class="aside" transform="translate({head.svg()})">
-    <path d="M0 0l-5-7H{-@half}v-23H{@half}v23H5Z" fill="#f8f1de" stroke-width=".8"/>
-    <text y="-13" font-size="17" font-style="italic">{words}</text>
+    <path d="M0 0l-5-7H{@middle - F64(@half)}v-23h{2 * @half}v23H5Z" fill="#f8f1de" stroke-width=".8"/>
+    <text x={@middle} y="-13" font-size="17" font-style="italic">{words}</text>
   </g>
 }

@@ -17,23 +17,28 @@ pub view Trail(journey: Journey) {
   </g>
 }
 
+// An upstairs label begins no lower than this, or it would hang over the mixer's aside.
+const lowest_label = 298.0
+
 // The longer the stay, the wider the ring.
 view Ring(journey: Journey, stay: Stay) {
   (start, end) = track(stay.place, journey.tray)
+  centre = start.toward(end, 0.5).moved(0.0, -7.0)
   radius = 8.0 + 1.6 * F64(stay.minutes()).sqrt()
+  drop = if centre.y < lowest_label { min(radius, lowest_label - centre.y) } else { radius }
   words = duration(stay.minutes())
 
-  <g class="ring" transform="translate({start.toward(end, 0.5).moved(0.0, -7.0).svg()})">
+  <g class="ring" transform="translate({centre.svg()})">
     <circle r={radius} fill="#f8f1de" fill-opacity=".25" stroke-width="2.2"/>
     <rect
       x={-4 * words.size - 6}
-      y={radius}
+      y={drop}
       width={8 * words.size + 12}
       height="21"
       rx="3"
       fill="#9c3b26"
     />
-    <text y={radius + 16.0} font-size="17" style.fill="#fffaea">{words}</text>
+    <text y={drop + 16.0} font-size="17" style.fill="#fffaea">{words}</text>
   </g>
 }
 
