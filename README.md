@@ -39,7 +39,7 @@ Two kinds of test come up often below. *The model,* in rules/night.tests, plays 
 ### Every tray is always somewhere
 
 - **Proved:** A night has each of its 24 trays once. Each is in just one place at every minute, and goes through its lane's places in order. The mixer and the crossing never hold two at once. On Plate I, each track begins and ends within the bounds that were measured for its place, and each tray has a pigeonhole of its own, by the window and on the shelf.
-- **Only tested:** Each stay lasts as long as the model says. A tray keeps to the plate as it moves, never jumps, and has its own place in the oven. Plate I draws every tray where it is, at each hour of the sample nights. It spends the start of each stay being lifted there, and its dough is raw until it's in the oven. In Chromium, one tray of each sample night is followed through the engraving's own places, and each loaf ends up inside its pigeonhole.
+- **Only tested:** Each stay lasts as long as the model says. A tray keeps to the plate as it moves, never jumps, and has its own place in the oven. Plate I draws every tray where it is, at each hour of the sample nights. It spends the start of each stay being lifted there, and the last minute of a rest coming down to the door. Its dough is raw until it's in the oven. Neither a tray nor its dotted line passes through a ceiling, a wall or the oven's brickwork. In Chromium, one tray of each sample night is followed through the engraving's own places, hatches and ledges, and each loaf ends up inside its pigeonhole.
 
 ### All three plates show the same night
 
@@ -61,18 +61,23 @@ Two kinds of test come up often below. *The model,* in rules/night.tests, plays 
 - **Proved:** Each turn takes the oldest or the newest tray in the queue, whichever the night's settings say. A tray's wait is the time that it spends there, and both orders have the same total.
 - **Only tested:** On the caption's night, each of the 999 seeds has no monster with oldest first, and at least three with newest first. On other nights it may make fewer, but never shortens the longest wait. The average is worked out from the total and shown correctly.
 
+### A remark is true of the two nights in its table
+
+- **Proved:** There's a remark just when newest first has no more monsters than oldest first. It says that nothing queues just when the lane is open, and then no tray waits under either order. If it says that no tray rises far enough, none reaches a monster's 170% under either order. If it says that the queue bred monsters already, some tray reaches that under oldest first. The longest waits that it gives are those of the two nights.
+- **Only tested:** On that last kind of night, newest first spares some tray that would have been a monster, and lengthens the longest wait. Each remark has the right words, shows only on caption 4, and moves no slider as it comes and goes, in five sizes of window.
+
 ### Reopening the lane ruins the bread
 
 - **Proved:** Every loaf is then a Lesser Doorstop. With an hour's rest, every one is a Neat Cottager.
-- **Only tested:** With every seed, the same sliders gave at least eight good loaves while the lane was up. The page shows the difference.
+- **Only tested:** With every seed, the same sliders gave at least eight good loaves while the lane was up. The page shows the difference. All but one of the bakers idle, clear of each other and of every tray's way and labels, and the slider counts them.
 
 ### The guide can be read and followed
 
-- **Only tested:** What each caption says of its night is true with every seed. Each species' name fits under its loaf, at five widths. Tab keeps every control in sight in four sizes of window, and Enter and Escape never lose the focus. The one exception is that a touched loaf may be behind its own card.
+- **Only tested:** What each caption says of its night is true with every seed. Each species' name fits under its loaf, at five widths. No ring's label is where an aside can be, on both open lanes and on two nights with the slowest queue. No time of night is split over two lines, at 61 widths. A seed's refusal stays and goes when it should. Tab keeps every control in sight in four sizes of window, and Enter and Escape never lose the focus. The one exception is that a touched loaf may be behind its own card.
 
 ### Panics
 
-It's proved that working out a night never panics. Nor does asking for its length or its longest wait, or where a tray is at any minute of the day, how far it has risen or where it lingered. The views and most of the drawing code are only checked at run time, and one test tries them with random steps.
+It's proved that working out a night never panics. Nor does asking for its length, its longest wait or its remark, or where a tray is at any minute of the day, how far it has risen or where it lingered. The views and most of the drawing code are only checked at run time, and one test tries them with random steps.
 
 ## Where things are
 

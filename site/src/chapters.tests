@@ -65,3 +65,9 @@ test "the bread has something to lose when the lane reopens, and a rest brings i
     expect_told(:rested, "The bread is good", rested.count(:good) == 24)
   }
 }
+
+test "the steady night is all good with 957 of the seeds, as the README says" {
+  set_time_limit(120s)
+  good = List.filled_by(999, i => Night(Chapter.steady.settings(i + 1)).count(:good))
+  expect good.count(loaves => loaves == 24) == 957
+}
