@@ -89,7 +89,11 @@ pub view Aside(head: Point, words: Str) {
   live middle = max(0.0, F64(72 + @half) - head.x)
 
   <g class="aside" transform="translate({head.svg()})">
-    <path d="M0 0l-5-7H{@middle - F64(@half)}v-23h{2 * @half}v23H5Z" fill="#f8f1de" stroke-width=".8"/>
+    <path
+      d="M0 0l-5-7H{@middle - F64(@half)}v-23h{2 * @half}v23H5Z"
+      fill="#f8f1de"
+      stroke-width=".8"
+    />
     <text x={@middle} y="-13" font-size="17" font-style="italic">{words}</text>
   </g>
 }

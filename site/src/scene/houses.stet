@@ -60,6 +60,7 @@ view Bakehouse() {
   <path d="M616 410V360Q660 326 704 360V410Z" fill="#e9d3a6"/>
   <path class="oven" d="M622 406V363Q660 334 698 363V406Z" fill="#6b2c1a"/>
   <path d="M622 379H698" stroke="#e8ab55"/>
+
   // These lead from the hoist to the oven's mouth, and past the flue to the shelves.
   <path class="wood ledge" d="M585 404H622V409H585Z"/>
   <path class="wood ledge" d="M585 282H620V286H585Z"/>
