@@ -2,7 +2,7 @@
 
 The lane is dug up, so the bakers pass their dough between upstairs windows, and it keeps rising while it waits. Three plates show the same night: the lane, each tray's journey through the hours, and the morning's loaves, labelled like birds.
 
-Follow the six captions, or move the sliders and see what comes out. Touch a loaf to see where it lingered, and press Escape to put it back. The key at the foot of the page will find you any of the eleven species.
+Follow the seven captions, or move the sliders and see what comes out. Touch a loaf to see where it lingered, and press Escape to put it back. The key at the foot of the page will find you any of the eleven species.
 
 It's written in Stet, whose pages are experimental. It has only been tried in Chromium. Running it needs Node 22.15 or later, and some of its tests need Chromium.
 
@@ -15,13 +15,17 @@ It's written in Stet, whose pages are experimental. It has only been tried in Ch
 
 From ten o'clock, 24 trays are mixed in turn. Each is hoisted upstairs, waits by the window, crosses the plank, and goes down beside the flue to the oven. The plank goes out at half past eleven, and takes one tray at a time. More hands make it quicker. Once the lane is reopened, one baker walks each tray across, and the number of hands makes no difference to the bread. The others idle on Plate I, and the slider says how many.
 
+The fourth slider limits the room by the window to between 1 and 12 trays, or lifts the limit. The mixer begins a batch only when the trays on the hoist and by the window number fewer than that. Otherwise it *holds off* until the first minute when they do, and a tray that's taken onto the plank makes room in that same minute. A batch that's begun is always finished. A held tray stays in the stack, empty, so holding isn't a wait or a hesitation, and makes no gas or chill. On an open lane nothing is held: the slider says that the limit is unused, and no plate marks it. Only the seventh caption opens with a limit, which is 4.
+
+The *queue* on Plate II is just the trays by the window, so a tray on the hoist takes up room before it's counted there. Its chart has the same scale on every night.
+
 A tray changes floors only by a hoist, and leaves the oven by its mouth. So does its dotted line. No ring's label covers a baker's aside, and a time of night stays on one line.
 
 A tray's *wait* is its time in the queue, so a deliberate rest is shown separately. The yeast is invented: in each minute, dough makes gas by the square of its warmth above −8 °C.
 
 The brief doesn't say whose the hesitations are. Here each belongs to a turn at the mixer or the crossing, whichever tray is in hand. That's why the two orders have exactly the same average, and not just nearly.
 
-Newest first doesn't breed monsters on every night. When caption 4's table gives it no more than oldest first, a remark under the table gives the first reason that fits: the lane is open, neither order has a monster, or the queue bred monsters already. The last two give the longest wait under each order.
+Newest first doesn't breed monsters on every night. When caption 4's table gives it no more than oldest first, a remark under the table gives the first reason that fits: the lane is open, there's room for only one tray, neither order has a monster, or the queue bred monsters already. The last two give the longest wait under each order.
 
 A seed runs from 1 to 999, and takes effect as it's typed. Anything else is refused, and leaves the seed that there was before the typing. The refusal stays while that text is in the field, and then until the caption or the night next changes.
 
