@@ -134,3 +134,35 @@ test "newest first never shortens the longest wait" (settings: Settings) {
   expect Night(Settings { ..settings, order: :newest_first }).longest_wait()
     >= oldest.longest_wait()
 }
+
+// Every time, place and loaf of a night, folded into one number.
+fn fingerprint(night: Night, so_far: Int) -> Int {
+  var folded = so_far
+  for journey in night.journeys {
+    times = journey.stays.flat_map(stay => [Int(stay.place), Int(stay.until)])
+    for figure in times + [journey.number(), journey.loaf.gas, journey.loaf.chill] {
+      folded = (folded * 1009 + figure) % 1_000_000_007
+    }
+  }
+
+  folded
+}
+
+// The answer was taken from the guide as it stood before the window had a limit.
+test "with no limit, every night is as it was" {
+  set_time_limit(120s)
+  var folded = 0, nights = 0
+  for pace in 8..=18 {
+    for hands in 1..=6 {
+      for lane in Lane.all {
+        for order in Order.all {
+          nights += 1
+          settings = Settings { pace, hands, chill: nights % 25, order, lane, seed: nights }
+          folded = fingerprint(Night(settings), folded)
+        }
+      }
+    }
+  }
+
+  expect folded == 369_198_263
+}
