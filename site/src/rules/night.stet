@@ -6,7 +6,7 @@ import ./places { Place, Route, route }
 import ./queue { Tray, serve }
 import ./settings { Lane, Order, Pace, Seed, Settings }
 import ./species { Family, Species, identify }
-import ./timetable { mix, plan_turns, tray_count }
+import ./timetable { Timetable, plan, tray_count }
 
 // The journeys are in the order that their trays cross.
 pub type Night { pub readonly settings: Settings, pub readonly journeys: List<Journey> }
@@ -90,9 +90,7 @@ pub fn Night.new(settings: Settings) -> Night {
     every journey in result.journeys { journey.tray.wait() == 0 }
   }
 
-  way = route(settings)
-  batches = mix(settings.pace, way, settings.seed)
-  turns = plan_turns(batches, way, settings.seed)
+  Timetable { batches, turns } = plan(settings.pace, route(settings), settings.seed)
   trays = serve(batches, turns, settings.order)
   journeys = trays.map(tray => follow(tray, settings))
 
@@ -176,8 +174,8 @@ spec fn are_all(journeys: [Journey], species: Species) -> Bool {
 }
 
 spec fn timetabled_wait(pace: Pace, way: Route, seed: Seed) -> Int {
-  batches = mix(pace, way, seed)
-  plan_turns(batches, way, seed).sum(turn => turn.taken) - batches.sum(batch => batch.queued)
+  Timetable { batches, turns } = plan(pace, way, seed)
+  turns.sum(turn => turn.taken) - batches.sum(batch => batch.queued)
 }
 
 // All the minutes that trays spent in the queue.
@@ -272,6 +270,27 @@ pub fn Night.longest_wait(self) -> Int {
   claim any journey in @journeys { journey.tray.wait() == result }
 
   @journeys.map(journey => journey.tray.wait()).max() else panic("a night has no trays")
+}
+
+// All the minutes that the mixer held off.
+pub fn Night.total_held(self) -> Int { @journeys.sum(journey => journey.tray.batch.held) }
+
+pub fn Night.is_holding_off(self, minute: Int) -> Bool {
+  @journeys.any(journey => journey.tray.batch.is_held_at(minute))
+}
+
+// The number of trays by the window.
+pub fn Night.queue_at(self, minute: Int) -> Int {
+  @journeys.count(journey => journey.tray.batch.queued <= minute < journey.tray.turn.taken)
+}
+
+// The queue's length at each minute of the night.
+pub fn Night.queue_lengths(self) -> List<Int> {
+  List.filled_by(@length(), minute => @queue_at(minute))
+}
+
+pub fn Night.fullest_queue(self) -> Int {
+  @queue_lengths().max() else panic("a night has no minutes")
 }
 
 pub fn Night.sightings(self, species: Species) -> List<Journey> {

@@ -9,11 +9,13 @@ data Model {
   settings: Settings,
   trays: List<ModelTray> = List.filled(24, ModelTray {}),
   crossings: Int = 0,
+  is_holding_off: Bool = false,
 }
 
 data ModelTray {
   place: Place = :stack,
   leaves: Int? = none,
+  held: Int = 0,
   wait: Int = 0,
   gas: Int = 0,
   chill: Int = 0,
@@ -54,9 +56,21 @@ fn ModelTray.spend_a_minute(edit self, air: Int) {
   if @is_queueing() { @wait += 1 }
 }
 
+fn Model.is_full(self) -> Bool {
+  room = @settings.room else return false
+  @trays.count(tray => tray.place is :hoist | :window) >= room
+}
+
 fn Model.begin_mixing(edit self, minute: Int) {
+  @is_holding_off = false
   if @trays.any(tray => tray.place == :mixer) { return }
   next = @trays.find_where(tray => tray.place == :stack) else return
+  if @is_full() {
+    @is_holding_off = true
+    @trays[next].held += 1
+    return
+  }
+
   pause = hesitations(@settings.seed, :mixer, 24)[next].minutes
   @trays[next].enter(:mixer, minute + @settings.pace + pause)
 }
@@ -81,18 +95,21 @@ fn Model.play(edit self, minute: Int) {
     if tray.leaves == minute { tray.move_on(@settings.lane, minute) }
   }
 
-  @begin_mixing(minute)
+  // A tray that's taken makes room in the same minute.
   @begin_crossing(minute)
+  @begin_mixing(minute)
   for edit tray in @trays { tray.spend_a_minute(18 - @settings.chill) }
 }
 
 fn expect_the_models_night(settings: Settings) {
   night = Night(settings)
   journeys = night.as_mixed()
-  var model = Model { settings }
+  var model = Model { settings }, queue = List.filled(night.length(), 0)
   for minute in 0..=night.last_baked() {
     model.play(minute)
     expect model.trays.all(tray => tray.place == :shelf) == (minute == night.last_baked())
+    expect night.is_holding_off(minute) == model.is_holding_off
+    queue[minute] = model.trays.count(tray => tray.place == :window)
     for i, tray in model.trays {
       expect journeys[i].stay_at(minute).place == tray.place
       expect journeys[i].dough_at(minute + 1) == Loaf { gas: tray.gas, chill: tray.chill }
@@ -102,8 +119,11 @@ fn expect_the_models_night(settings: Settings) {
   for i, tray in model.trays {
     expect journeys[i].loaf == Loaf { gas: tray.gas, chill: tray.chill }
     expect journeys[i].tray.wait() == tray.wait
+    expect journeys[i].tray.batch.held == tray.held
   }
 
+  expect night.queue_lengths() == queue and night.fullest_queue() == queue.max()
+  expect night.total_held() == model.trays.sum(tray => tray.held)
   expect night.total_wait() == model.trays.sum(tray => tray.wait)
   expect night.longest_wait() == model.trays.map(tray => tray.wait).max()
 }
@@ -121,6 +141,24 @@ test "so does a night with every slider at one of its ends" {
     lane: each(:dug_up, :reopened, :rested),
     seed: 999,
   })
+}
+
+test "so does a dug-up night under each limit" {
+  set_time_limit(120s)
+  (pace, hands) = each((8, 1), (12, 4), (18, 1), (18, 6))
+  order = each(Order.oldest_first, Order.newest_first)
+  for room in 1..=12 {
+    expect_the_models_night(Settings { pace, hands, room, order, seed: room })
+  }
+}
+
+test "both orders have the same queue, whose lengths add up to the total wait" (
+  settings: Settings,
+) {
+  oldest = Night(Settings { ..settings, lane: :dug_up, order: :oldest_first })
+  newest = Night(Settings { ..oldest.settings, order: :newest_first })
+  expect oldest.queue_lengths() == newest.queue_lengths()
+  expect newest.queue_lengths().sum() == newest.total_wait()
 }
 
 test "the same settings give the same night" (settings: Settings) {

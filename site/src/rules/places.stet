@@ -1,6 +1,6 @@
 // The places where a tray can be, how warm they are, and the way that leads through them.
 import ./dough { Celsius, Minutes }
-import ./settings { Hands, Settings }
+import ./settings { Hands, Room, Settings }
 
 pub table Place | phrase: Str {
   stack         | "in the stack, empty"
@@ -37,12 +37,12 @@ pub fn Place.warmth(self, night_air: Celsius) -> Celsius? {
 pub data Leg { place: Place, minutes: Minutes }
 
 // The way from the mixer to the oven. One tray makes the crossing at a time, and none before the
-// minute that it opens.
-pub data Route { approach: Leg, queue: Place, opens: Minutes, crossing: Leg, arrival: Leg }
+// minute that it opens. If it has a limit, that's on the approach and the queue together.
+pub data Route { approach: Leg, queue: Place, room: Room?, opens: Minutes, crossing: Leg, arrival: Leg }
 
 // Along a route that's this short, even the slowest night is over within a day.
 pub spec fn Route.is_short(self) -> Bool {
-  @approach.minutes <= 60 and @opens <= 90 and @crossing.minutes <= 22 and @arrival.minutes <= 12
+  @approach.minutes <= (if @room is none { 60 } else { 3 }) and @opens <= 90 and @crossing.minutes <= 22 and @arrival.minutes <= 12
 }
 
 // The plank can't go out until the road-menders have gone home, at half past eleven.
@@ -52,16 +52,17 @@ pub fn route(settings: Settings) -> Route {
   claim result.is_short()
 
   match settings.lane {
-    :dug_up => over_the_plank(settings.hands)
+    :dug_up => over_the_plank(settings.hands, settings.room)
     :reopened => across_the_cobbles(Leg { place: :passage, minutes: 2 })
     :rested => across_the_cobbles(Leg { place: :rack, minutes: 60 })
   }
 }
 
-fn over_the_plank(hands: Hands) -> Route {
+fn over_the_plank(hands: Hands, room: Room?) -> Route {
   Route {
     approach: Leg { place: :hoist, minutes: 3 },
     queue: :window,
+    room,
     opens: menders_leave,
     crossing: Leg { place: :plank, minutes: plank_minutes(hands) },
     arrival: Leg { place: :flue, minutes: 12 },
@@ -72,6 +73,7 @@ fn across_the_cobbles(approach: Leg) -> Route {
   Route {
     approach,
     queue: :doorstep,
+    room: none,
     opens: 0,
     crossing: Leg { place: :lane, minutes: 2 },
     arrival: Leg { place: :hearth, minutes: 2 },

@@ -1,5 +1,6 @@
 // The queue at the window. The times of the turns are settled first, and only then is a tray
 // chosen for each. That's why the order can move the waiting about, but can't change its total.
+import ./dough { Minutes }
 import ./hesitations { Hesitation }
 import ./settings { Order }
 
@@ -7,7 +8,16 @@ import ./settings { Order }
 pub type Minute = Int where 0 <= it <= 1440
 
 // A tray of dough, up to the minute that it joins the queue.
-pub data Batch { number: Int, begun: Minute, mixed: Minute, queued: Minute, hesitation: Hesitation }
+pub data Batch {
+  number: Int,
+  held: Minutes = 0,  // How long the mixer held off, just before it began this batch.
+  begun: Minute,
+  mixed: Minute,
+  queued: Minute,
+  hesitation: Hesitation,
+}
+
+pub fn Batch.is_held_at(self, minute: Int) -> Bool { @begun - @held <= minute < @begun }
 
 // One trip from the queue to the oven.
 pub data Turn { number: Int, taken: Minute, landed: Minute, loaded: Minute, hesitation: Hesitation }

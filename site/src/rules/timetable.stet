@@ -1,36 +1,64 @@
-// When each batch is mixed, and when each turn across the lane is taken.
+// When each batch is mixed, and when each turn across the lane is taken. A turn waits for a batch,
+// and under a limit a batch waits for a turn, so the two are planned together.
 import ./hesitations { hesitations }
 import ./places { Route }
 import ./queue { Batch, Turn }
-import ./settings { Pace, Seed }
+import ./settings { Pace, Room, Seed }
 
 pub const tray_count = 24
 
-// No tray joins the queue, or goes into the oven, later than these minutes.
-const last_queued = 660
+// No tray goes into the oven later than this minute.
 const last_loaded = 1380
 
-// The mixer begins each batch as soon as the last is done.
-pub fn mix(pace: Pace, route: Route, seed: Seed) -> List<Batch> {
+pub data Timetable { batches: List<Batch>, turns: List<Turn> }
+
+// A batch is begun as soon as the last is done and there's room for it. A turn is taken as soon as
+// the crossing is clear and there's some tray to carry.
+pub fn plan(pace: Pace, route: Route, seed: Seed) -> Timetable {
   proved require route.is_short()
   claim never panics
-  claim every batch in result { batch.queued <= last_queued }
-  claim result.size == tray_count and are_mixed_in_turn(result, pace, route)
+  claim result.batches.size == tray_count and result.turns.size == tray_count
+  claim every turn in result.turns { turn.loaded <= last_loaded }
+  claim are_mixed_in_turn(result.batches, pace, route)
+  claim are_taken_in_turn(result.turns, result.batches, route)
   claim every i in 0..tray_count {
-    hesitations(seed, :mixer, tray_count).get(i) == result[i].hesitation
+    hesitations(seed, :mixer, tray_count).get(i) == result.batches[i].hesitation
+      and hesitations(seed, :carriers, tray_count).get(i) == result.turns[i].hesitation
   }
 
-  var batches = List<Batch>(), begun = 0
-  for done, hesitation in hesitations(seed, :mixer, tray_count) {
-    invariant batches.size == done and are_mixed_in_turn(batches, pace, route)
-
-    mixed = begun + pace + hesitation.minutes
+  at_mixer = hesitations(seed, :mixer, tray_count)
+  at_crossing = hesitations(seed, :carriers, tray_count)
+  var batches = List<Batch>(), turns = List<Turn>(), free = 0, clear: Int = route.opens
+  for done in 0..tray_count {
+    number = done + 1
+    begun = max(free, room_made(turns, route.room))
+    mixed = begun + pace + at_mixer[done].minutes
     queued = mixed + route.approach.minutes
-    batches.push(Batch { number: done + 1, begun, mixed, queued, hesitation })
-    begun = mixed
+    batches.push(Batch {
+      number,
+      held: begun - free,
+      begun,
+      mixed,
+      queued,
+      hesitation: at_mixer[done],
+    })
+
+    free = mixed
+
+    taken = max(clear, queued)
+    landed = taken + route.crossing.minutes + at_crossing[done].minutes
+    loaded = landed + route.arrival.minutes
+    turns.push(Turn { number, taken, landed, loaded, hesitation: at_crossing[done] })
+    clear = landed
   }
 
-  batches
+  Timetable { batches, turns }
+}
+
+// The minute from which there's room for another batch, given a turn for each batch so far. Any
+// turn makes room for one, whichever tray it takes.
+fn room_made(turns: [Turn], room: Room?) -> Int {
+  if room is some(trays) and turns.size >= trays { turns[turns.size - trays].taken } else { 0 }
 }
 
 spec fn are_mixed_in_turn(batches: [Batch], pace: Pace, route: Route) -> Bool {
@@ -41,33 +69,6 @@ spec fn are_mixed_in_turn(batches: [Batch], pace: Pace, route: Route) -> Bool {
       and batch.queued == batch.mixed + route.approach.minutes
       and every i in 0..j { batches[i].mixed <= batch.begun }
   }
-}
-
-// A turn is taken as soon as the crossing is clear and there's some tray to carry.
-pub fn plan_turns(batches: [Batch], route: Route, seed: Seed) -> List<Turn> {
-  proved require route.is_short() and batches.size == tray_count
-  proved require every batch in batches { batch.queued <= last_queued }
-  claim never panics
-  claim every turn in result { turn.loaded <= last_loaded }
-  claim result.size == batches.size and are_taken_in_turn(result, batches, route)
-  claim every i in 0..tray_count {
-    hesitations(seed, :carriers, tray_count).get(i) == result[i].hesitation
-  }
-
-  var turns = List<Turn>(), clear: Int = route.opens
-  for done, hesitation in hesitations(seed, :carriers, batches.size) {
-    // The slowest turn is one baker's 22 minutes and a look at the moon.
-    invariant clear <= last_queued + 28 * done
-    invariant clear == if done == 0 { route.opens } else { turns[done - 1].landed }
-
-    taken = max(clear, batches[done].queued)
-    landed = taken + route.crossing.minutes + hesitation.minutes
-    loaded = landed + route.arrival.minutes
-    turns.push(Turn { number: done + 1, taken, landed, loaded, hesitation })
-    clear = landed
-  }
-
-  turns
 }
 
 spec fn are_taken_in_turn(turns: [Turn], batches: [Batch], route: Route) -> Bool {
