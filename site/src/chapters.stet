@@ -77,8 +77,10 @@ pub table suggestion(chapter: Chapter) -> Str {
 pub fn explanation(remark: Remark) -> Text {
   match remark {
     :no_queue => "The lane is open and nothing queues, so there is no order to choose."
+    :one_tray => "There is room for only one tray, and one tray leaves no order to choose."
     :no_monsters(waits) =>
       "Tonight even the forgotten trays do not rise far enough to become monsters. {longest(waits)}"
+    :a_monster_already(waits) => "This queue bred a monster already. Newest first spares that tray only by leaving another longer. {longest(waits)}"
     :monsters_already(waits) => "This queue bred monsters already. Newest first spares some trays only by leaving others longer. {longest(waits)}"
   }
 }

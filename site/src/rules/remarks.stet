@@ -5,7 +5,12 @@ import ./settings { Settings }
 // The longest wait under each order.
 pub data LongestWaits { oldest_first: Int, newest_first: Int }
 
-pub type Remark = no_queue | no_monsters(LongestWaits) | monsters_already(LongestWaits)
+pub type Remark =
+  | no_queue
+  | one_tray
+  | no_monsters(LongestWaits)
+  | a_monster_already(LongestWaits)
+  | monsters_already(LongestWaits)
 
 pub fn remark_on(settings: Settings) -> Remark? {
   spec by_oldest = Night(Settings { ..settings, order: :oldest_first })
@@ -13,17 +18,23 @@ pub fn remark_on(settings: Settings) -> Remark? {
   claim never panics
   claim (result is none) == (by_newest.count(:monster) > by_oldest.count(:monster))
   claim (result is some(:no_queue)) == (settings.lane != :dug_up)
+  claim (result is some(:one_tray)) == (settings.lane == :dug_up and settings.room == 1)
   claim if result is some(remark) { is_true_of(remark, by_oldest, by_newest) }
 
   oldest = Night(Settings { ..settings, order: :oldest_first })
   newest = Night(Settings { ..settings, order: :newest_first })
   if newest.count(:monster) > oldest.count(:monster) { return none }
   if settings.lane != :dug_up { return :no_queue }
+  if settings.room == 1 { return :one_tray }
 
   proof monsters_come_of_rising_too_far(oldest)
   proof monsters_come_of_rising_too_far(newest)
   waits = LongestWaits { oldest_first: oldest.longest_wait(), newest_first: newest.longest_wait() }
-  if oldest.count(:monster) == 0 { :no_monsters(waits) } else { :monsters_already(waits) }
+  match oldest.count(:monster) {
+    0 => :no_monsters(waits)
+    1 => :a_monster_already(waits)
+    else => :monsters_already(waits)
+  }
 }
 
 // What each remark tells the reader about the trays themselves.
@@ -35,16 +46,18 @@ spec fn is_true_of(remark: Remark, oldest: Night, newest: Night) -> Bool {
 
   match remark {
     :no_queue => oldest.longest_wait() == 0 and newest.longest_wait() == 0
+    :one_tray => oldest.journeys == newest.journeys
     :no_monsters(waits) =>
-      waits == longest and not rises_too_far(oldest) and not rises_too_far(newest)
-    :monsters_already(waits) => waits == longest and rises_too_far(oldest)
+      waits == longest and risen_too_far(oldest) == 0 and risen_too_far(newest) == 0
+    :a_monster_already(waits) => waits == longest and risen_too_far(oldest) == 1
+    :monsters_already(waits) => waits == longest and risen_too_far(oldest) >= 2
   }
 }
 
-spec fn rises_too_far(night: Night) -> Bool {
-  any journey in night.journeys { journey.loaf.rise() >= 170 }
+spec fn risen_too_far(night: Night) -> Int {
+  night.journeys.count(journey => journey.loaf.rise() >= 170)
 }
 
 proof fn monsters_come_of_rising_too_far(night: Night) {
-  claim (night.count(:monster) > 0) == rises_too_far(night)
+  claim night.count(:monster) == risen_too_far(night)
 }
