@@ -28,6 +28,10 @@ html, body, .light { background: var(--paper); color: var(--ink) }
   :root { --dock-height: 6.2rem; scroll-padding-bottom: var(--dock-height) }
 }
 
+@media (width <= 520px) {
+  :root { --dock-height: 8.7rem }
+}
+
 /* An engraving is ink lines, which these classes tint as a colourist would. */
 .engraving {
   display: block;

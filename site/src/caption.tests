@@ -35,7 +35,7 @@ test "turning a page keeps the seed and a pause, and puts back the loaf" {
   tab.type("Seed", "77")
   tab.click(css("#loaf-3"))
   tab.click("Back")
-  expect text_of(tab, ".reading") == "9 min a tray | 2 bakers | −5 °C"
+  expect text_of(tab, ".reading") == "9 min a tray | 2 bakers | −5 °C | no limit"
   expect tab.value("Seed") == "77" and tab.count(css(".specimen")) == 0 and tab.is_visible("Play")
 }
 
@@ -98,6 +98,50 @@ test "so is an open lane, with or without a rest" {
   }
 }
 
+test "caption 4's table and remark follow the limit" {
+  tab = open_newest_first()
+  figures = "tbody td:first-of-type, tbody td:last-child, .remark"
+  tab.type("Room by the window", "4")
+  expect text_of(tab, figures) == "36.5 min | 0 | 36.5 min | 2"
+  tab.type("Room by the window", "2")
+  expect text_of(tab, figures)
+    == "12.1 min | 0 | 12.1 min | 0 | Tonight even the forgotten trays do not rise far enough to become monsters. The longest wait is 73 min oldest first, and 85 min newest first."
+  tab.type("Room by the window", "1")
+  cells = tab.texts(css("tbody td"))
+  expect cells[..3] == cells[3..]
+  expect text_of(tab, ".remark")
+    == "There is room for only one tray, and one tray leaves no order to choose."
+  tab.click("Reopened")
+  expect text_of(tab, ".remark")
+    == "The lane is open and nothing queues, so there is no order to choose."
+}
+
+test "a queue that bred one monster is remarked on in the singular" {
+  tab = open_newest_first()
+  tab.type("Pace of mixing", "-8")
+  tab.type("Number of hands", "1")
+  tab.type("Chill of the night", "0")
+  tab.type("Room by the window", "2")
+  expect text_of(tab, "tbody td:last-child, .remark")
+    == "1 | 1 | This queue bred a monster already. Newest first spares that tray only by leaving another longer. The longest wait is 90 min oldest first, and 621 min newest first."
+}
+
+test "an open lane leaves the limit unused, but caption 5's dug-up row follows it" {
+  tab = open_newest_first()
+  tab.click("Reopen the lane")
+  tab.type("Room by the window", "4")
+  expect tab.is_visible("4 trays, unused")
+  expect tab.attribute("Room by the window", "aria-valuetext") == "4 trays, unused"
+  expect tab.count(css(".flock .title", text: "Lesser Doorstop")) == 24
+  expect text_of(tab, "tbody tr") == "Dug up 36.5 min 4 0 | Reopened 0.0 min 0 0"
+  tab.type("Room by the window", "1")
+  tab.click("With a rest")
+  expect tab.is_visible("1 tray, unused")
+  tab.click(css("#loaf-10"))
+  expect text_of(tab, ".outcome")
+    == "Mixed by 12:11 am, in the oven at 1:15 am, and risen to 90% of just enough."
+}
+
 test "no other caption has a remark" {
   tab = open_tab("/")
   tab.click("Pause")
@@ -117,6 +161,7 @@ test "every remark fits under the table, and no slider moves as it comes and goe
       ("Number of hands", "home", true),
       ("Chill of the night", "end", false),
       ("Number of hands", "end", true),
+      ("Room by the window", "home", true),
       ("Reopened", "enter", true),
     ] {
       tab.focus(control)

@@ -36,7 +36,7 @@
     position: fixed;
     inset: auto 0 0;
     z-index: 3;
-    grid-template-columns: repeat(3, minmax(0, 1fr));
+    grid-template-columns: repeat(4, minmax(0, 1fr));
     gap: .2rem .8rem;
     height: var(--dock-height);
     padding: .4rem .8rem;
@@ -52,4 +52,10 @@
   }
 
   .shelf { display: block; grid-column: 1 / -1; height: 1.1rem }
+}
+
+/* Four abreast would be too short for a finger to set. */
+@media (width <= 520px) {
+  .sliders { grid-template-columns: repeat(2, minmax(0, 1fr)); gap: 0 1.2rem; padding-bottom: .2rem }
+  .slider { line-height: 1.1 }
 }

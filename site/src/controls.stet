@@ -1,9 +1,9 @@
 // The sliders and switches that set up a night.
 import ./plates/loaf { WholeLoaf }
-import ./rules/settings { Lane, Order, Seed, Settings }
+import ./rules/settings { Lane, Order, Room, Seed, Settings }
 import ./state/bakery
 import ./state/reading
-import ./words { bakers, degrees }
+import ./words { bakers, degrees, room_by_the_window }
 
 pub view Controls() {
   <section class="controls" aria-label="Tonight’s arrangements">
@@ -12,6 +12,9 @@ pub view Controls() {
     <SeedField settings={bakery.settings} on.arrange={bakery.arrange(value)}/>
   </section>
 }
+
+// The slider's last stop is one past the greatest room, and stands for no limit.
+const no_limit = 13
 
 view Sliders(settings: Settings, on.arrange: Settings) {
   <div class="sliders">
@@ -40,6 +43,14 @@ view Sliders(settings: Settings, on.arrange: Settings) {
       high={24}
       at={settings.chill}
       on.slide={on.arrange(Settings { ..settings, chill: value })}
+    />
+    <Slider
+      label="Room by the window"
+      reading={room_by_the_window(settings)}
+      low={1}
+      high={no_limit}
+      at={settings.room else no_limit}
+      on.slide={on.arrange(Settings { ..settings, room: Room.of(value) })}
     />
   </div>
 }

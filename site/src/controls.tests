@@ -1,4 +1,4 @@
-import test_tabs { BrowserTab, css }
+import test_tabs { BoundingBox, BrowserTab, css }
 import ./helpers {
   encloses, missing, open_each_sample_night, open_steady_night, text_of, whole_loaf,
 }
@@ -9,14 +9,14 @@ with test_tabs
 
 test "each slider says where it stands, and changes the bread" {
   tab = open_steady_night()
-  expect text_of(tab, ".reading") == "12 min a tray | 4 bakers | 8 °C"
+  expect text_of(tab, ".reading") == "12 min a tray | 4 bakers | 8 °C | no limit"
   tab.type("Number of hands", "3")
   expect text_of(tab, ".census li") == "8 good | 16 overblown"
   tab.type("Chill of the night", "22")
   expect text_of(tab, ".census li") == "7 hurried | 17 good"
   tab.type("Pace of mixing", "-18")
   expect text_of(tab, ".census li") == "24 hurried"
-  expect text_of(tab, ".reading") == "18 min a tray | 3 bakers | −4 °C"
+  expect text_of(tab, ".reading") == "18 min a tray | 3 bakers | −4 °C | no limit"
 }
 
 test "the count of idlers fits its slider on a phone" {
@@ -28,6 +28,38 @@ test "the count of idlers fits its slider on a phone" {
     tab.resize(width, 800)
     expect not tab.overflows_horizontally(css(".reading", text: "6 bakers, 5 idle"))
     expect not tab.overflows_horizontally(css(".sliders"))
+  }
+}
+
+test "the room runs from one tray to twelve, and then to no limit" {
+  tab = open_steady_night()
+  expect ["min", "max"].map(end => tab.attribute("Room by the window", end)) == ["1", "13"]
+  for (stop, reading) in [(1, "1 tray"), (12, "12 trays"), (13, "no limit")] {
+    tab.type("Room by the window", "{stop}")
+    expect tab.texts(css(".reading"))[3] == reading
+    expect tab.attribute("Room by the window", "aria-valuetext") == reading
+    expect tab.is_visible("Return to the caption’s night") == (stop != 13)
+  }
+
+  tab.click("Reopened")
+  expect tab.texts(css(".reading"))[3] == "no limit"
+}
+
+test "on a phone, all four sliders are in reach together, and their words fit" {
+  set_time_limit(120s)
+  tab = open_steady_night()
+  tab.click("Reopened")
+  tab.type("Number of hands", "6")
+  tab.type("Room by the window", "12")
+  for width in [320, 390, 521] {
+    tab.resize(width, 800)
+    dock = tab.bounding_box(css(".sliders"))
+    expect encloses(BoundingBox { x: 0.0, y: 0.0, width: F64(width), height: 800.0 }, dock)
+    sliders = tab.bounding_boxes(css(".slider input"))
+    expect sliders.count(one => encloses(dock, one) and one.width >= 100.0) == 4
+    for i in 2..=5 {
+      expect not tab.overflows_horizontally(css(".slider:nth-child({i})"))
+    }
   }
 }
 

@@ -16,13 +16,16 @@ pub fn open_steady_night() -> BrowserTab {
 
 pub fn text_of(tab: BrowserTab, selector: Str) -> Text { tab.texts(css(selector)).join(" | ") }
 
-// These have every lane and both orders. With newest first, a tray's number isn't its turn's.
+// These have every lane, both orders, and a limit that's in use and one that isn't. With newest
+// first, a tray's number isn't its turn's.
 pub const sample_nights = [
   Settings { pace: 9, hands: 2, chill: 12, seed: 77 },
   Settings { order: :newest_first, seed: 2 },
   Settings { pace: 15, hands: 1, chill: 22, order: :newest_first, seed: 999 },
   Settings { pace: 8, chill: 0, lane: :reopened, seed: 40 },
   Settings { pace: 18, chill: 24, order: :newest_first, lane: :rested, seed: 513 },
+  Settings { pace: 10, hands: 1, room: 3, order: :newest_first, seed: 8 },
+  Settings { pace: 8, room: 2, lane: :rested, seed: 31 },
 ]
 
 // Sets a night up by the controls, as a reader would, and works out what the page should show.
@@ -36,6 +39,7 @@ pub fn open_night(settings: Settings) -> (BrowserTab, Night) {
   tab.type("Pace of mixing", "{-settings.pace}")
   tab.type("Number of hands", "{settings.hands}")
   tab.type("Chill of the night", "{settings.chill}")
+  tab.type("Room by the window", "{settings.room else 13}")
   (tab, Night(settings))
 }
 

@@ -17,14 +17,14 @@ test "a species that's about is found in tonight's bread, however often it's ask
   tab.click("Find a Morning Goldcrust")
   tab.click("Find a Morning Goldcrust")
   expect text_of(tab, ".specimen h3") == "7. Morning Goldcrust"
-  expect text_of(tab, ".reading") == "12 min a tray | 4 bakers | 8 °C"
+  expect text_of(tab, ".reading") == "12 min a tray | 4 bakers | 8 °C | no limit"
 }
 
 test "one that isn't is found on a night that suits it" {
   tab = open_steady_night()
   tab.click("Find a Sour Bittern")
   expect text_of(tab, ".specimen h3").ends_with("Sour Bittern")
-  expect text_of(tab, ".reading") == "10 min a tray | 1 baker | −4 °C"
+  expect text_of(tab, ".reading") == "10 min a tray | 1 baker | −4 °C | no limit"
 }
 
 test "going to find a species keeps the reader's seed, and so does coming back" {

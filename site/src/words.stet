@@ -11,6 +11,12 @@ pub fn bakers(settings: Settings) -> Text {
   if settings.idlers() == 0 { hands } else { "{hands}, {settings.idlers()} idle" }
 }
 
+pub fn room_by_the_window(settings: Settings) -> Text {
+  room = settings.room else return "no limit"
+  trays = room.with_noun("tray", "trays")
+  if settings.room_in_use() is none { "{trays}, unused" } else { trays }
+}
+
 pub fn average_wait(night: Night) -> Text {
   "{(F64(night.total_wait()) / F64(night.journeys.size)).to_fixed(1)} min"
 }

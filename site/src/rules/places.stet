@@ -38,11 +38,21 @@ pub data Leg { place: Place, minutes: Minutes }
 
 // The way from the mixer to the oven. One tray makes the crossing at a time, and none before the
 // minute that it opens. If it has a limit, that's on the approach and the queue together.
-pub data Route { approach: Leg, queue: Place, room: Room?, opens: Minutes, crossing: Leg, arrival: Leg }
+pub data Route {
+  approach: Leg,
+  queue: Place,
+  room: Room?,
+  opens: Minutes,
+  crossing: Leg,
+  arrival: Leg,
+}
 
 // Along a route that's this short, even the slowest night is over within a day.
 pub spec fn Route.is_short(self) -> Bool {
-  @approach.minutes <= (if @room is none { 60 } else { 3 }) and @opens <= 90 and @crossing.minutes <= 22 and @arrival.minutes <= 12
+  @approach.minutes <= (if @room is none { 60 } else { 3 })
+    and @opens <= 90
+    and @crossing.minutes <= 22
+    and @arrival.minutes <= 12
 }
 
 // The plank can't go out until the road-menders have gone home, at half past eleven.
