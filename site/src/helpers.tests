@@ -43,6 +43,9 @@ pub fn open_night(settings: Settings) -> (BrowserTab, Night) {
   (tab, Night(settings))
 }
 
+// This is caption 1's night, with room for 4.
+pub const limited_night = Settings { pace: 9, hands: 2, chill: 12, room: 4 }
+
 pub fn open_each_sample_night() -> (BrowserTab, Night) {
   open_night(sample_nights[each(0..sample_nights.size)])
 }

@@ -5,6 +5,7 @@ import ../scene/frost { Haze, Snow }
 import ../scene/ground { Ground }
 import ../scene/hatching { Hatching }
 import ../scene/houses { Houses }
+import ../scene/room_sign { RoomSign }
 import ../scene/sky { Sky }
 import ../scene/trail { Trail }
 import ../scene/trays { Trays }
@@ -29,6 +30,7 @@ pub view LanePlate(night: Night) {
       <Ground is_dug_up={@is_dug_up}/>
       <Houses is_dug_up={@is_dug_up}/>
       <Snow air={night.settings.night_air()}/>
+      if night.settings.room_in_use() is some(room) { <RoomSign room={room}/> }
       <Crew night={night}/>
       <Trays night={night}/>
       if specimen.journey is some(journey) { <Trail journey={journey}/> }

@@ -1,5 +1,5 @@
 import test_tabs { css }
-import ../helpers { open_steady_night, text_of }
+import ../helpers { attribute_of, limited_night, open_night, open_steady_night, text_of }
 
 with test_tabs
 
@@ -71,5 +71,38 @@ test "a seed brings back the same hesitations at the same minutes" {
     tab.click("Another night")
     tab.type("Seed", "1")
     tab.press("enter")
+  }
+}
+
+test "a sign by the window gives the limit, while there's one in use" {
+  tab = open_steady_night()
+  expect tab.count(css(".room-sign")) == 0
+  tab.type("Room by the window", "4")
+  expect text_of(tab, ".room-sign") == "room for 4"
+  tab.click(each("Reopened", "With a rest"))
+  expect tab.count(css(".room-sign")) == 0
+}
+
+test "the mixer holds off until the very minute that a tray is taken onto the plank" {
+  (tab, _) = open_night(limited_night)
+  for (minute, first, fifth, aside) in [
+    (89, "window", "stack", "holding off"),
+    (90, "plank", "mixer", ""),
+  ] {
+    tab.type("Time of night", "{minute}")
+    expect attribute_of(tab, ".tray[data-tray='1']", "data-place") == first
+    expect attribute_of(tab, ".tray[data-tray='5']", "data-place") == fifth
+    expect text_of(tab, ".aside") == aside
+    expect tab.is_visible(css(".holding-off .baker")) == (minute == 89)
+    expect tab.count(css(".tray[data-tray='5'] .dough")) == 0
+  }
+}
+
+test "a mixer that has finished for the night isn't holding off" {
+  (tab, night) = open_night(limited_night)
+  last = night.as_mixed()[23].tray.batch
+  for (minute, is_holding_off) in [(last.begun - 1, true), (last.mixed, false)] {
+    tab.type("Time of night", "{minute}")
+    expect tab.is_visible(css(".aside", text: "holding off")) == is_holding_off
   }
 }

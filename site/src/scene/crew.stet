@@ -11,7 +11,7 @@ pub view Crew(night: Night) {
   live mixing = job_in(night, :mixer, clock.now)
   live crossing = job_in(night, @way.crossing.place, clock.now)
 
-  <Mixer job={@mixing}/>
+  <Mixer job={@mixing} is_holding_off={night.is_holding_off(clock.minute)}/>
   if @way.crossing.place == :plank {
     <PlankCrew hands={night.settings.hands} opens={@way.opens} job={@crossing}/>
   } else {
@@ -26,16 +26,25 @@ pub view Crew(night: Night) {
   }
 }
 
-view Mixer(job: Job?) {
+view Mixer(job: Job?, is_holding_off: Bool) {
   live stir = ((job?.done else 0.0) * 25.0).sin()
 
-  <Baker feet={Point(88.0, 430.0)} pose={pose_for(job)}/>
+  if is_holding_off { <HoldingOff/> } else { <Baker feet={Point(88.0, 430.0)} pose={pose_for(job)}/> }
   <path d="M{(114.0 + 6.0 * @stir).to_fixed(1)} 412L103 392" stroke="#7a5a36" stroke-width="2.4"/>
   if job is not none {
     <path d="M104 410q6-8 13-4q8-5 15 4z" fill="#fffaea" stroke-width=".7"/>
   }
   <path class="wood" d="M100 409H136Q135 424 126 427V430H110V427Q101 424 100 409ZM101 414H135"/>
   <Excuse job={job} head={Point(92.0, 352.0)}/>
+}
+
+// The mixer's baker turns away from the bowl, and looks up the hoist. The words are few, so that
+// they end before the flag of a touched tray that's still in the stack.
+view HoldingOff() {
+  <g class="holding-off" transform="translate(80 0) scale(-1 1)">
+    <Baker feet={Point(0.0, 430.0)} pose={:arms_folded}/>
+  </g>
+  <Aside head={Point(80.0, 352.0)} words="holding off"/>
 }
 
 // Until the plank can go out, the bakers stand about and watch the digging.

@@ -104,6 +104,12 @@ fn every_aside(tab: BrowserTab, night: Night) -> List<BoundingBox> {
     }
   }
 
+  // The mixer's holding off has an aside too, and the limit has a sign.
+  if night.journeys.first_where(journey => journey.tray.batch.held > 0) is some(held) {
+    tab.type("Time of night", "{held.tray.batch.begun - 1}")
+    asides.append(on_plate(tab, ".aside, .room-sign"))
+  }
+
   asides
 }
 
@@ -115,6 +121,7 @@ test "no ring or label of any tray is where any aside can be" {
     each(
       slowest,
       Settings { ..slowest, order: :newest_first },
+      Settings { ..slowest, order: :newest_first, room: 12 },
       Settings { lane: :reopened },
       Settings { lane: :rested },
     )
@@ -123,5 +130,16 @@ test "no ring or label of any tray is where any aside can be" {
   for number in 1..=24 {
     tab.click(css("#loaf-{number}"))
     for ring in on_plate(tab, ".ring") { expect asides.filter(aside => aside.overlaps(ring)) == [] }
+  }
+}
+
+test "a held tray's flag leaves the mixer's aside whole" {
+  set_time_limit(120s)
+  (tab, night) = open_night(Settings { room: 1 })
+  for journey in night.as_mixed()[1..4] {
+    tab.click(css("#loaf-{journey.number()}"))
+    tab.type("Time of night", "{journey.tray.batch.begun - 1}")
+    expect not tab.bounding_box(css(".flag"))
+      .overlaps(tab.bounding_box(css(".aside", text: "holding off")))
   }
 }
