@@ -116,6 +116,8 @@ input[type="range"]::-moz-range-thumb {
 .tint-flue, .tint-hearth { --tint: #e8ab55 }
 .tint-oven { --tint: #b5654a }
 
+.time-of-night { white-space: nowrap }
+
 .swatch {
   display: inline-block;
   width: .65rem;

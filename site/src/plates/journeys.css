@@ -8,6 +8,7 @@
 .picked .backing { stroke: var(--madder); stroke-width: .8 }
 .stay { fill: var(--tint); stroke-width: .5 }
 .now { fill: var(--madder); stroke: var(--madder); pointer-events: none }
+.hold { stroke: var(--madder); stroke-width: 5; stroke-dasharray: .9 1.3; stroke-linecap: butt }
 .pause { fill: var(--plate); stroke-width: .7 }
 
 .legend {
@@ -26,7 +27,13 @@
 .legend li { margin: 0 }
 .legend .dot { width: .45rem; height: .45rem; border-radius: 50% }
 
-.waits {
+.legend .strokes {
+  height: .45rem;
+  background: repeating-linear-gradient(90deg, var(--madder) 0 1px, transparent 1px 3px);
+  border: 0;
+}
+
+.waits, .totals {
   display: flex;
   flex-wrap: wrap;
   gap: 0 1rem;
@@ -35,4 +42,4 @@
   line-height: 1.2;
 }
 
-.waits b { color: var(--madder); font-size: 1.15rem; font-weight: 600 }
+:is(.waits, .totals) b { color: var(--madder); font-size: 1.15rem; font-weight: 600 }

@@ -4,9 +4,10 @@ import ../rules/hesitations { Hesitation }
 import ../rules/journey { Journey, Stay }
 import ../rules/night { Night }
 import ../rules/places { Place, route }
+import ../rules/queue { Batch }
 import ../state/clock
 import ../state/specimen
-import ../words { average_wait, hour_name }
+import ../words { average_wait, hour_name, time_of_day }
 import ./loaf { WholeLoaf }
 import ./plate { Plate }
 
@@ -24,6 +25,10 @@ pub view JourneysPlate(night: Night) {
       // A rest isn't spent in the queue, so it's given apart from the waits.
       approach = route(night.settings).approach
       if approach.place == :rack { <span>"Rest " <b>"{approach.minutes} min"</b></span> }
+    </p>
+    <p class="totals">
+      <span>"Last loaf " <b class="time-of-night">{time_of_day(night.last_baked())}</b></span>
+      if night.total_held() > 0 { <span>"Held off " <b>"{night.total_held()} min"</b></span> }
     </p>
   </Plate>
 }
@@ -65,6 +70,7 @@ view Ribbon(journey: Journey, scale: F64) {
   >
     <rect class="backing" x="-21" y="-6.5" width="458" height="13"/>
     <text class="tray-number" x="-6" y="3.5">{journey.number()}</text>
+    <Hold batch={journey.tray.batch} scale={scale}/>
     for stay in journey.stays.filter(is_charted) key stay.place {
       <path class="stay tint-{stay.place.name}" d={band(journey, stay, scale)}/>
       <Pause
@@ -76,6 +82,14 @@ view Ribbon(journey: Journey, scale: F64) {
       <WholeLoaf loaf={journey.loaf}/>
     </g>
   </g>
+}
+
+// There's no dough yet, so a hold is a row of bare strokes and not a tinted band.
+view Hold(batch: Batch, scale: F64) {
+  if batch.held > 0 {
+    (from, until) = (F64(batch.begun - batch.held) * scale, F64(batch.begun) * scale)
+    <path class="hold" d="M{from.to_fixed(1)} 0H{until.to_fixed(1)}"/>
+  }
 }
 
 view Pause(hesitation: Hesitation, x: F64) {
@@ -91,6 +105,7 @@ view Legend(night: Night) {
     night.journeys.flat_map(journey => journey.stays.filter(is_charted)).map(stay => stay.place)
 
   <ul class="legend">
+    if night.total_held() > 0 { <li><i class="swatch strokes"></i>"held off"</li> }
     for place in Place.all.filter(place => @visited.has(place)) {
       <li><i class="swatch tint-{place.name}"></i>{place.name}</li>
     }

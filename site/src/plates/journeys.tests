@@ -1,7 +1,9 @@
 import test_tabs { css }
 import ../helpers {
-  attribute_of, encloses, missing, open_each_sample_night, open_steady_night, text_of, whole_loaf,
+  attribute_of, encloses, limited_night, missing, open_night, open_each_sample_night,
+  open_steady_night, text_of, whole_loaf,
 }
+import ../rules/settings { Settings }
 
 with test_tabs
 
@@ -83,18 +85,23 @@ fn row_of(journey: Journey, scale: F64) -> List<Text> {
     parts.push(".pause[cx='{x}'][r='{radius}']")
   }
 
+  if batch.held > 0 {
+    (from, until) = (F64(batch.begun - batch.held) * scale, F64(batch.begun) * scale)
+    parts.push(".hold[d='M{from.to_fixed(1)} 0H{until.to_fixed(1)}']")
+  }
+
   end = F64(turn.loaded + 24) * scale + 13.0
   parts.push("[transform='translate({end} 5) scale(.15)'] {whole_loaf(journey.loaf)}")
   row = ".ribbon[data-tray='{batch.number}'][transform='translate(22 {11 + 13 * batch.number})']"
   parts.map(part => "{row} {part}")
 }
 
-test "each tray's own row has its stays, its hesitations and its loaf, and nothing more" {
+test "each tray's own row has its hold, its stays, its hesitations and its loaf, and nothing more" {
   set_time_limit(120s)
   (tab, night) = open_each_sample_night()
   parts = night.journeys.flat_map(journey => row_of(journey, 408.0 / F64(night.length())))
   expect missing(tab, parts) == []
-  expect tab.count(css(".stay, .pause, .ribbon .whole")) == parts.size
+  expect tab.count(css(".hold, .stay, .pause, .ribbon .whole")) == parts.size
   expect tab.texts(css(".tray-number")) == List.filled_by(24, i => "{i + 1}")
 }
 
@@ -116,4 +123,35 @@ test "in a real browser, the rows run down the chart from tray 1 to tray 24" {
   (chart, rows) = (tab.bounding_box(css(".chart")), tab.bounding_boxes(css(".backing")))
   expect rows.count(row => encloses(chart, row)) == 24
   for i in 1..24 { expect rows[i - 1].y < rows[i].y }
+}
+
+test "the minutes held off are marked before their tray, named in the legend, and added up" {
+  (tab, _) = open_night(limited_night)
+
+  // Tray 4 is mixed by minute 40, and tray 5 is begun at 90, at 0.68 a minute.
+  expect attribute_of(tab, ".ribbon[data-tray='5'] .hold", "d") == "M27.2 0H61.2"
+  expect tab.count(css(".ribbon[data-tray='4'] .hold")) == 0
+  expect tab.texts(css(".legend li"))[0] == "held off"
+  expect text_of(tab, ".waits span, .totals span")
+    == "Average wait 69.0 min | Longest 108 min | Last loaf 7:56 am | Held off 215 min"
+}
+
+test "nothing is marked as held with no limit, or on an open lane" {
+  (tab, _) = open_night(limited_night)
+  tab.type("Room by the window", "13")
+  expect tab.count(css(".hold, .strokes")) == 0 and text_of(tab, ".totals") == "Last loaf 7:56 am"
+  tab.type("Room by the window", "1")
+  tab.click(each("Reopened", "With a rest"))
+  expect tab.count(css(".hold, .strokes")) == 0 and tab.count(css(".totals span")) == 1
+}
+
+test "the hours stretch to hold a night that too little room has made longer" {
+  set_time_limit(120s)
+  (tab, _) = open_night(Settings { ..limited_night, pace: 18, hands: 6, room: none })
+  expect text_of(tab, ".totals b") == "6:39 am"
+  tab.type("Room by the window", "1")
+  expect text_of(tab, ".totals b") == "8:55 am | 136 min"
+  expect text_of(tab, ".hour").ends_with("7 | 8 | 9")
+  chart = tab.bounding_box(css(".chart"))
+  expect tab.bounding_boxes(css(".ribbon .whole")).count(loaf => encloses(chart, loaf)) == 24
 }

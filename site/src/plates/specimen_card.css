@@ -32,7 +32,7 @@ h3 { margin: 0 0 .15rem; font-size: 1.1rem; font-weight: 600; line-height: 1.15 
 }
 
 .longest, .outcome b { color: var(--madder) }
-.time-of-night { white-space: nowrap }
+.held { font-style: italic }
 
 .bar {
   grid-column: 1 / -1;
@@ -46,5 +46,5 @@ h3 { margin: 0 0 .15rem; font-size: 1.1rem; font-weight: 600; line-height: 1.15 
   .specimen { grid-template-columns: 6.5rem minmax(0, 1fr); column-gap: .6rem }
   .portrait { width: 100% }
   h3 { padding-right: 1.8rem; font-size: 1rem }
-  .stays, .outcome { grid-column: 1 / -1 }
+  .held, .stays, .outcome { grid-column: 1 / -1 }
 }

@@ -18,6 +18,10 @@ pub view SpecimenCard(journey: Journey, on.close) {
       <h3>"{journey.number()}. {@species.title}"</h3>
       <p class="note"><i>"{@species.latin}. "</i>{field_note(@species)}</p>
     </header>
+    held = journey.tray.batch.held
+    if held > 0 {
+      <p class="held">"Held for {duration(held)} in the stack, still empty."</p>
+    }
     <ol class="stays">
       for stay in journey.rising() key stay.place { <StayLine journey={journey} stay={stay}/> }
     </ol>

@@ -1,5 +1,5 @@
 import test_tabs { css }
-import ../helpers { attribute_of, open_steady_night, text_of }
+import ../helpers { attribute_of, limited_night, open_night, open_steady_night, text_of }
 
 with test_tabs
 
@@ -15,6 +15,30 @@ test "touching a loaf tells where it lingered" {
   ]
   expect text_of(tab, ".outcome")
     == "Mixed by 10:27 pm, in the oven at 12:09 am, and risen to 99% of just enough."
+}
+
+test "a held tray's card says so, apart from its stays" {
+  (tab, _) = open_night(limited_night)
+  tab.click("5. Neat Cottager")
+  expect text_of(tab, ".held") == "Held for 50 min in the stack, still empty."
+  expect text_of(tab, ".longest").starts_with("1 h 5 min by the window")
+  expect tab.count(css(".stays li")) == 4
+  expect text_of(tab, ".outcome")
+    == "Mixed by 11:41 pm, in the oven at 1:20 am, and risen to 89% of just enough."
+  tab.click(css("#loaf-4"))
+  expect tab.count(css(".held")) == 0
+  tab.click(css("#loaf-6"))
+  expect text_of(tab, ".held") == "Held for 7 min in the stack, still empty."
+}
+
+// Tray 2 is held from minute 11 to 90, and then waits from 103 to 108.
+test "a hold is never where a loaf lingered, even if it's longer than every stay" {
+  (tab, _) = open_night(limited_night)
+  tab.type("Room by the window", "1")
+  tab.click(css("#loaf-2"))
+  expect text_of(tab, ".held") == "Held for 1 h 19 min in the stack, still empty."
+  expect text_of(tab, ".longest").starts_with("21 min on the plank")
+  expect text_of(tab, ".ring") == "3 min | 5 min | 21 min | 12 min"
 }
 
 test "a tray that's touched on any plate is marked on all three, in the middle of its longest stay" {
