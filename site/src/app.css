@@ -2,7 +2,7 @@
   display: grid;
   grid-template-columns: 20rem minmax(0, 1fr);
   gap: 1.6rem;
-  max-width: 92rem;
+  max-width: 94rem;
   margin: 0 auto;
   padding: 0 1.4rem;
 }

@@ -1,5 +1,8 @@
-import test_tabs { css, open_tab }
-import ./helpers { open_steady_night }
+import test_tabs { BoundingBox, BrowserTab, css, open_tab }
+import ./chapters { Chapter }
+import ./helpers { encloses, limited_night, open_night, open_steady_night }
+import ./rules/settings { Settings }
+import ./rules/species { Species, identify }
 
 with test_tabs
 
@@ -18,6 +21,43 @@ test "a laptop shows all three plates at once" {
   tab.resize(1366, 768)
   plate = tab.bounding_box(css("#plate-III"))
   expect plate.y + plate.height <= 768.0
+}
+
+fn expect_all_on_the_first_screen(tab: BrowserTab) {
+  screen = BoundingBox { x: 0.0, y: 0.0, width: 1366.0, height: 768.0 }
+  parts = tab.bounding_boxes(css(".plate, .margin :is(h1, button, input)"))
+  expect parts.filter(part => not encloses(screen, part)) == []
+}
+
+test "it shows every control too, under every caption and with a limit" {
+  set_time_limit(120s)
+  tab = open_steady_night()
+  tab.resize(1366, 768)
+  for _ in Chapter.all {
+    tab.click(css("#onward"))
+    expect_all_on_the_first_screen(tab)
+    tab.type("Room by the window", "12")
+    expect_all_on_the_first_screen(tab)
+  }
+}
+
+test "a held tray's card pushes nothing off that screen" {
+  set_time_limit(120s)
+  (tab, night) = open_night(Settings {
+    ..limited_night,
+    hands: 1,
+    chill: each(0, 22),
+    room: 8,
+    order: each(:oldest_first, :newest_first),
+  })
+
+  tab.resize(1366, 768)
+  held = night.journeys.filter(journey => journey.tray.batch.held > 0)
+  for species in Species.all {
+    journey = held.first_where(one => identify(one.loaf) == species) else continue
+    tab.click(css("#loaf-{journey.number()}"))
+    expect_all_on_the_first_screen(tab)
+  }
 }
 
 test "nothing that a reader does at random breaks the page, or loses a tray" {

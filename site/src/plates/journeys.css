@@ -14,7 +14,7 @@
 .legend {
   display: flex;
   flex-wrap: wrap;
-  gap: 0 .55rem;
+  gap: 0 .45rem;
   justify-content: center;
   margin: 0;
   padding: 0;
@@ -42,4 +42,11 @@
   line-height: 1.2;
 }
 
+.totals { margin-top: -.4rem }
 :is(.waits, .totals) b { color: var(--madder); font-size: 1.15rem; font-weight: 600 }
+
+/* If the legend takes a second line, the chart gives way, so Plate III stays on a laptop's screen. */
+@media (width > 1100px) {
+  .plate:has(.chart) { max-height: 30rem }
+  .chart { min-height: 0 }
+}

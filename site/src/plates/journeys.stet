@@ -1,4 +1,5 @@
-// Plate II, which has a ribbon for each tray that thickens as its dough rises.
+// Plate II, which has a ribbon for each tray that thickens as its dough rises, above a chart of
+// the queue.
 import ../drawing/geometry { Point, ramp }
 import ../rules/hesitations { Hesitation }
 import ../rules/journey { Journey, Stay }
@@ -10,10 +11,14 @@ import ../state/specimen
 import ../words { average_wait, hour_name, time_of_day }
 import ./loaf { WholeLoaf }
 import ./plate { Plate }
+import ./queue_chart { QueueChart }
 
 // The hours run across this part of the chart.
 const left = 22.0
 const width = 408.0
+
+// The lines of the hours and of the clock run down through both charts, as far as this.
+const foot = 365
 
 pub view JourneysPlate(night: Night) {
   <Plate numeral="II" title="The Trays on Passage">
@@ -36,23 +41,21 @@ pub view JourneysPlate(night: Night) {
 view Chart(night: Night) {
   live scale = width / F64(night.length())
 
-  <svg
-    class="engraving chart"
-    viewBox="0 0 460 332"
-    role="img"
-    aria-label="Each tray’s journey through the hours"
-  >
-    for minute in 0..=night.length() by 60 {
-      x = left + F64(minute) * @scale
-      <path class="hour-line" d="M{x} 16V330"/>
-      <text class="hour" x={x} y="11">{hour_name(minute)}</text>
-    }
-    for journey in night.as_mixed() key journey.number() {
-      <Ribbon journey={journey} scale={@scale}/>
-    }
+  <svg class="engraving chart" viewBox="0 0 460 370" role="group">
+    <g role="img" aria-label="Each tray’s journey through the hours">
+      for minute in 0..=night.length() by 60 {
+        x = left + F64(minute) * @scale
+        <path class="hour-line" d="M{x} 16V{foot}"/>
+        <text class="hour" x={x} y="11">{hour_name(minute)}</text>
+      }
+      for journey in night.as_mixed() key journey.number() {
+        <Ribbon journey={journey} scale={@scale}/>
+      }
+    </g>
+    <g transform="translate({left} {foot})"><QueueChart night={night} scale={@scale}/></g>
     <path
       class="now"
-      d="M0 330V19l-3-5h6l-3 5"
+      d="M0 {foot}V19l-3-5h6l-3 5"
       transform="translate({(left + clock.now * @scale).to_fixed(1)})"
     />
   </svg>
@@ -66,9 +69,9 @@ view Ribbon(journey: Journey, scale: F64) {
     class.picked={journey.number() == specimen.number}
     on.click={specimen.touch(journey)}
     data-tray={journey.number()}
-    transform="translate({left} {11 + 13 * journey.number()})"
+    transform="translate({left} {11 + 12 * journey.number()})"
   >
-    <rect class="backing" x="-21" y="-6.5" width="458" height="13"/>
+    <rect class="backing" x="-21" y="-6" width="458" height="12"/>
     <text class="tray-number" x="-6" y="3.5">{journey.number()}</text>
     <Hold batch={journey.tray.batch} scale={scale}/>
     for stay in journey.stays.filter(is_charted) key stay.place {

@@ -92,7 +92,7 @@ fn row_of(journey: Journey, scale: F64) -> List<Text> {
 
   end = F64(turn.loaded + 24) * scale + 13.0
   parts.push("[transform='translate({end} 5) scale(.15)'] {whole_loaf(journey.loaf)}")
-  row = ".ribbon[data-tray='{batch.number}'][transform='translate(22 {11 + 13 * batch.number})']"
+  row = ".ribbon[data-tray='{batch.number}'][transform='translate(22 {11 + 12 * batch.number})']"
   parts.map(part => "{row} {part}")
 }
 

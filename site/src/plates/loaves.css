@@ -1,8 +1,8 @@
 .aviary {
   display: grid;
-  grid-template-columns: minmax(0, 1fr) clamp(16.5rem, 26%, 22rem);
+  grid-template-columns: minmax(0, 1fr) clamp(16.5rem, 30%, 22rem);
   gap: .8rem;
-  min-height: 22.5rem;
+  min-height: 20.2rem;
 }
 
 .flock {

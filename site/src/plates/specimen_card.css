@@ -11,7 +11,7 @@
   border-color: transparent;
 }
 
-.portrait { justify-self: center; width: 62% }
+.portrait { justify-self: center; width: 7rem }
 h3 { margin: 0 0 .15rem; font-size: 1.1rem; font-weight: 600; line-height: 1.15 }
 
 .stays {

@@ -29,7 +29,11 @@ pub view Crew(night: Night) {
 view Mixer(job: Job?, is_holding_off: Bool) {
   live stir = ((job?.done else 0.0) * 25.0).sin()
 
-  if is_holding_off { <HoldingOff/> } else { <Baker feet={Point(88.0, 430.0)} pose={pose_for(job)}/> }
+  if is_holding_off {
+    <HoldingOff/>
+  } else {
+    <Baker feet={Point(88.0, 430.0)} pose={pose_for(job)}/>
+  }
   <path d="M{(114.0 + 6.0 * @stir).to_fixed(1)} 412L103 392" stroke="#7a5a36" stroke-width="2.4"/>
   if job is not none {
     <path d="M104 410q6-8 13-4q8-5 15 4z" fill="#fffaea" stroke-width=".7"/>

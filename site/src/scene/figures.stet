@@ -1,12 +1,12 @@
 // The people and animals of the lane. Each stands on its origin, and faces right.
 import ../drawing/geometry { Point }
 
-pub table Pose | arm: Str           | head_tilt: Int {
-  idle         | "M0-36Q-3-27 2-21" | 0
-  holding      | "M0-36Q6-25 18-26" | 6
-  dreaming     | "M0-36Q6-25 18-26" | -28
-  dozing       | "M0-36Q1-24 10-21" | 22
-  arms_folded | "M-1-36L0-26L11-29L3-32" | -22
+pub table Pose | arm: Str                 | head_tilt: Int {
+  idle         | "M0-36Q-3-27 2-21"       | 0
+  holding      | "M0-36Q6-25 18-26"       | 6
+  dreaming     | "M0-36Q6-25 18-26"       | -28
+  dozing       | "M0-36Q1-24 10-21"       | 22
+  arms_folded  | "M-1-36L0-26L11-29L3-32" | -22
 }
 
 // The stride runs from -1 to 1, and is 0 with the feet together.
