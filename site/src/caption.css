@@ -39,6 +39,12 @@
 .comparison tbody th { text-align: left }
 .comparison tbody td { color: var(--madder); font-weight: 600 }
 
+/* Five columns need smaller type, and centring keeps a count from running into the time. */
+.crowded tbody :is(th, td) { font-size: .88rem; white-space: nowrap }
+.crowded thead th { font-size: .8rem; vertical-align: bottom }
+.crowded tr > :not(:first-child) { padding-left: .3rem }
+.crowded tr > :is(:nth-child(3), :nth-child(4)) { text-align: center }
+
 /* Four lines are kept for the remark, so that nothing moves as it comes and goes. */
 .under-table { flex: none; height: 4.9em; font-size: .9rem; line-height: 1.2 }
 .remark { margin: 0; color: var(--madder); font-style: italic }

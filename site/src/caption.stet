@@ -1,11 +1,11 @@
 // The caption that's open, with its figures and the way to the next.
-import ./chapters { Chapter, explanation, suggestion }
+import ./chapters { Chapter, advised_room, explanation, suggestion }
 import ./rules/night { Night }
 import ./rules/remarks { remark_on }
 import ./rules/settings { Lane, Order, Settings }
 import ./state/bakery
 import ./state/reading
-import ./words { average_wait }
+import ./words { average_wait, time_of_day }
 
 pub view Caption() {
   <section class="caption" aria-label="Caption">
@@ -56,21 +56,46 @@ view Evidence(chapter: Chapter, settings: Settings) {
         <Outcome label={lane.label} night={Night(Settings { ..settings, lane })}/>
       }
     </Comparison>
+  } else if chapter == :limited {
+    room = settings.room else advised_room
+    <Comparison has_last_loaf={true}>
+      <Outcome
+        label="No limit"
+        night={Night(Settings { ..settings, room: none })}
+        has_last_loaf={true}
+      />
+      <Outcome
+        label="Room for {room}"
+        night={Night(Settings { ..settings, room })}
+        has_last_loaf={true}
+      />
+    </Comparison>
   }
 }
 
-view Comparison(children: view()) {
-  <table class="comparison">
-    <thead><tr><td></td><th>"Average wait"</th><th>"Good"</th><th>"Monsters"</th></tr></thead>
+view Comparison(children: view(), has_last_loaf: Bool = false) {
+  <table class="comparison" class.crowded={has_last_loaf}>
+    <thead>
+      <tr>
+        <td></td>
+        <th>"Average wait"</th>
+        <th>"Good"</th>
+        <th>"Monsters"</th>
+        if has_last_loaf { <th>"Last loaf"</th> }
+      </tr>
+    </thead>
     <tbody>children()</tbody>
   </table>
 }
 
-view Outcome(label: Str, night: Night) {
+view Outcome(label: Str, night: Night, has_last_loaf: Bool = false) {
   <tr>
     <th scope="row">{label}</th>
     <td>{average_wait(night)}</td>
     <td>{night.count(:good)}</td>
     <td>{night.count(:monster)}</td>
+    if has_last_loaf {
+      <td class="time-of-night">{time_of_day(night.last_baked())}</td>
+    }
   </tr>
 }

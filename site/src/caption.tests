@@ -1,11 +1,11 @@
 import test_tabs { BrowserTab, css, open_tab }
-import ./helpers { encloses, open_steady_night, text_of }
+import ./helpers { attribute_of, encloses, open_steady_night, text_of }
 
 with test_tabs
 
 test "the captions lead through both surprises, and round to the start" {
   tab = open_steady_night()
-  expect text_of(tab, ".passage h2, .census li") == "A steady night 3 of 6 | 24 good"
+  expect text_of(tab, ".passage h2, .census li") == "A steady night 3 of 7 | 24 good"
   tab.click("Take the newest first")
   expect text_of(tab, "tbody td") == "71.8 min | 24 | 0 | 71.8 min | 1 | 4"
   expect text_of(tab, ".census li") == "18 hurried | 1 good | 1 overblown | 4 monstrous"
@@ -15,7 +15,10 @@ test "the captions lead through both surprises, and round to the start" {
   tab.click("Wait on purpose")
   expect text_of(tab, ".census li") == "24 good"
   tab.click("Dig it up again")
-  expect text_of(tab, ".passage h2") == "The lane is up 1 of 6" and tab.is_disabled("Back")
+  expect text_of(tab, ".passage h2, .census li") == "Room for four 7 of 7 | 24 good"
+  tab.click("Begin again")
+  expect text_of(tab, ".reading") == "9 min a tray | 2 bakers | 6 °C | no limit"
+  expect text_of(tab, ".passage h2") == "The lane is up 1 of 7" and tab.is_disabled("Back")
 }
 
 test "a reader who strays is told so, still sees true figures, and can come back" {
@@ -140,6 +143,81 @@ test "an open lane leaves the limit unused, but caption 5's dug-up row follows i
   tab.click(css("#loaf-10"))
   expect text_of(tab, ".outcome")
     == "Mixed by 12:11 am, in the oven at 1:15 am, and risen to 90% of just enough."
+}
+
+fn open_last_caption() -> BrowserTab {
+  tab = open_steady_night()
+  for _ in 0..4 { tab.click(css("#onward")) }
+  tab
+}
+
+const opening_rows = "No limit 178.3 min 4 13 7:56 am | Room for 4 69.0 min 24 0 7:56 am"
+
+test "the last caption sets the first night above the same night with room for 4" {
+  tab = open_last_caption()
+  expect text_of(tab, ".reading") == "9 min a tray | 2 bakers | 6 °C | 4 trays"
+  expect text_of(tab, ".choice [aria-pressed=true]") == "Oldest first | Dug up"
+  expect text_of(tab, "thead th") == "Average wait | Good | Monsters | Last loaf"
+  expect text_of(tab, "tbody tr") == opening_rows
+  expect text_of(tab, ".waits b, .totals b") == "69.0 min | 108 min | 7:56 am | 215 min"
+  expect text_of(tab, ".queue-reading").ends_with(" 4 at its fullest")
+}
+
+test "under a limit, newest first changes the bread, but not the queue or the holding off" {
+  tab = open_last_caption()
+  queue = attribute_of(tab, ".lengths", "d")
+  tab.click("Newest first")
+  expect text_of(tab, ".waits b, .totals b") == "69.0 min | 528 min | 7:56 am | 215 min"
+  expect attribute_of(tab, ".lengths", "d") == queue
+  expect text_of(tab, ".census li") == "21 hurried | 3 monstrous"
+  expect text_of(tab, "tbody td:nth-of-type(3)") == "10 | 3"
+}
+
+test "with no limit, the plates show the first night, and the table keeps room for 4" {
+  tab = open_last_caption()
+  tab.type("Room by the window", "7")
+  tab.type("Room by the window", "13")
+  expect text_of(tab, ".waits b, .totals b") == "178.3 min | 283 min | 7:56 am"
+  expect text_of(tab, ".queue-reading").ends_with(" 15 at its fullest")
+  expect tab.count(css(".limit, .hold")) == 0
+  expect text_of(tab, "tbody tr") == opening_rows
+}
+
+test "too little room hurries the bread, and can make the last loaf late" {
+  tab = open_last_caption()
+  tab.type("Room by the window", "1")
+  expect tab.texts(css("tbody tr"))[1] == "Room for 1 8.9 min 1 0 7:56 am"
+  expect text_of(tab, ".census li") == "23 hurried | 1 good"
+  tab.type("Pace of mixing", "-18")
+  tab.type("Number of hands", "6")
+  expect text_of(tab, "tbody td:last-child") == "6:39 am | 8:55 am"
+}
+
+test "a new seed keeps the limit, and a night that's found for a species has none" {
+  tab = open_last_caption()
+  tab.click("Another night")
+  expect tab.value("Seed") != "1" and tab.is_visible("4 trays")
+  tab.type("Seed", "1")
+  tab.press("enter")
+  tab.click("Find a Great Collapsed Bloomer")
+  expect tab.is_visible("no limit") and text_of(tab, ".specimen h3").ends_with("Bloomer")
+  tab.click("Return to the caption’s night")
+  expect tab.is_visible("4 trays")
+}
+
+test "the last caption's table fits its widest figures, and moves no slider" {
+  set_time_limit(180s)
+  tab = open_last_caption()
+  for (width, height) in [(320, 640), (761, 600), (1101, 600), (1366, 768)] {
+    tab.resize(width, height)
+    tab.focus("Room by the window")
+    boxes = tab.bounding_boxes(css("tr, .slider input"))
+    tab.type("Number of hands", "1")
+    tab.type("Room by the window", "12")
+    expect tab.bounding_boxes(css("tr, .slider input")) == boxes
+    expect not tab.overflows_horizontally(css(".caption"))
+    tab.click("Return to the caption’s night")
+  }
 }
 
 test "no other caption has a remark" {

@@ -1,6 +1,6 @@
 // The captions, and the night that each of them is about.
 import ./rules/remarks { LongestWaits, Remark }
-import ./rules/settings { Seed, Settings }
+import ./rules/settings { Room, Seed, Settings }
 
 pub table Chapter | title: Str              | onward: Str {
   dug_up          | "The lane is up"        | "Let in the frost"
@@ -9,18 +9,24 @@ pub table Chapter | title: Str              | onward: Str {
   newest          | "The same average"      | "Reopen the lane"
   reopened        | "The lane reopens"      | "Wait on purpose"
   rested          | "Waiting, domesticated" | "Dig it up again"
+  limited         | "Room for four"         | "Begin again"
 }
+
+// The limit that the last caption opens with.
+pub const advised_room: Room = 4
 
 pub fn Chapter.settings(self, seed: Seed) -> Settings {
   claim result.seed == seed
 
+  first_night = Settings { pace: 9, hands: 2, chill: 12, seed }
   match self {
-    :dug_up => Settings { pace: 9, hands: 2, chill: 12, seed }
-    :frost => Settings { pace: 9, hands: 2, chill: 23, seed }
+    :dug_up => first_night
+    :frost => Settings { ..first_night, chill: 23 }
     :steady => Settings { seed }
     :newest => Settings { order: :newest_first, seed }
     :reopened => Settings { lane: :reopened, seed }
     :rested => Settings { lane: :rested, seed }
+    :limited => Settings { ..first_night, room: advised_room }
   }
 }
 
@@ -62,6 +68,13 @@ pub fn Chapter.prose(self) -> Str {
 
       Some mornings they miss the monsters.
       """
+    :limited => """
+      The first night again, with one new rule: mix nothing until there is room for it by the
+      window.
+
+      The monsters are gone, and the last loaf is no later. It was always the plank that set the
+      pace, and flour can wait without rising.
+      """
   }
 }
 
@@ -72,6 +85,7 @@ pub table suggestion(chapter: Chapter) -> Str {
   :newest   => "Try any slider, or another night. The two averages will not be parted."
   :reopened => "Try any slider you like. None of them can save it."
   :rested   => "The wilder species may still be found, wherever a lane is up."
+  :limited  => "Now try too little room. With one tray, nearly all the bread is hurried."
 }
 
 pub fn explanation(remark: Remark) -> Text {

@@ -10,6 +10,12 @@ fn families(night: Night) -> List<Family> {
   night.as_mixed().map(journey => identify(journey.loaf).family)
 }
 
+// Whether the plank has a tray on it from half past eleven until the last has crossed.
+fn is_never_idle(night: Night) -> Bool {
+  turns = night.journeys.map(journey => journey.tray.turn)
+  turns.all(turn => turn.taken == if turn.number == 1 { 90 } else { turns[turn.number - 2].landed })
+}
+
 // Each check quotes its caption, so that neither can change without the other.
 fn expect_told(chapter: Chapter, words: Str, is_so: Bool) {
   expect chapter.prose().replace("\n", " ").contains(words)
@@ -64,6 +70,35 @@ test "the bread has something to lose when the lane reopens, and a rest brings i
     expect_told(:reopened, "The delay was doing the proving", steady.count(:good) >= 8)
     expect_told(:rested, "The bread is good", rested.count(:good) == 24)
   }
+}
+
+test "room for four ends the monsters at no cost, and room for one hurries the bread" {
+  set_time_limit(120s)
+  expect suggestion(:limited).contains("With one tray, nearly all the bread is hurried")
+  for seed in 1..=999 {
+    (first, limited) = (Night(Chapter.dug_up.settings(seed)), Night(Chapter.limited.settings(seed)))
+    expect_told(
+      :limited,
+      "The first night again",
+      limited.settings == Settings { ..first.settings, room: 4 },
+    )
+    expect_told(
+      :limited,
+      "The monsters are gone",
+      first.count(:monster) > 0 and limited.count(:monster) == 0,
+    )
+    expect_told(:limited, "the last loaf is no later", limited.last_baked() <= first.last_baked())
+    expect_told(
+      :limited,
+      "the plank that set the pace",
+      is_never_idle(first) and is_never_idle(limited),
+    )
+    expect Night(Settings { ..limited.settings, room: 1 }).count(:hurried) >= 22
+  }
+}
+
+test "only the last caption has a limit" {
+  expect Chapter.all.filter(chapter => chapter.settings(1).room is not none) == [:limited]
 }
 
 test "the steady night is all good with 957 of the seeds, as the README says" {
