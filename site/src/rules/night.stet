@@ -42,6 +42,21 @@ pub type Night { pub readonly settings: Settings, pub readonly journeys: List<Jo
   }
   // Every tray goes the way of tonight's lane, and meets tonight's warmth in each place.
   claim every journey in @journeys { belongs_to_night(journey, @settings) }
+  // The batches and the turns are the timetable's, which the order has no part in.
+  claim keeps_to(@journeys, timetable_for(@settings))
+  // Nothing queues on an open lane.
+  claim if @settings.lane != :dug_up {
+    every journey in @journeys { journey.tray.wait() == 0 }
+  }
+
+pub spec fn timetable_for(settings: Settings) -> Timetable {
+  plan(settings.pace, route(settings), settings.seed)
+}
+
+spec fn keeps_to(journeys: [Journey], timetable: Timetable) -> Bool {
+  is_permutation(journeys.map(journey => journey.tray.batch), timetable.batches)
+    and journeys.map(journey => journey.tray.turn) == timetable.turns
+}
 
 spec fn belongs_to_night(journey: Journey, settings: Settings) -> Bool {
   journey.stays.map(stay => stay.place) == places_along(settings.lane)
@@ -85,11 +100,6 @@ pub fn Night.new(settings: Settings) -> Night {
   claim if settings.lane == :reopened { are_all(result.journeys, :doorstop) }
   claim if settings.lane == :rested { are_all(result.journeys, :cottager) }
 
-  // Nothing queues on an open lane.
-  claim if settings.lane != :dug_up {
-    every journey in result.journeys { journey.tray.wait() == 0 }
-  }
-
   Timetable { batches, turns } = plan(settings.pace, route(settings), settings.seed)
   trays = serve(batches, turns, settings.order)
   journeys = trays.map(tray => follow(tray, settings))
@@ -110,6 +120,9 @@ pub fn Night.new(settings: Settings) -> Night {
   // So does a journey's, since it keeps its tray.
   prove every i in 0..trays.size { journeys[i].tray == trays[i] }
   prove every journey in journeys { batches.get(journey.number() - 1) == journey.tray.batch }
+
+  prove journeys.map(journey => journey.tray.batch) == trays.map(tray => tray.batch)
+  prove journeys.map(journey => journey.tray.turn) == turns
 
   // An open lane is clear before each batch is ready, so the waits add up to nothing.
   prove if settings.lane != :dug_up {
@@ -286,10 +299,17 @@ pub fn Night.queue_at(self, minute: Int) -> Int {
 
 // The queue's length at each minute of the night.
 pub fn Night.queue_lengths(self) -> List<Int> {
+  claim never panics
+  claim result.size == @length()
+  claim every minute in 0..result.size { result[minute] == @queue_at(minute) }
+
   List.filled_by(@length(), minute => @queue_at(minute))
 }
 
 pub fn Night.fullest_queue(self) -> Int {
+  claim never panics
+  claim @queue_lengths().has(result) and every length in @queue_lengths() { length <= result }
+
   @queue_lengths().max() else panic("a night has no minutes")
 }
 

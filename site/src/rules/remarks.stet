@@ -1,6 +1,7 @@
 // Why newest first bred no more monsters than oldest first, on a night when it didn't.
 import ./night { Night }
 import ./settings { Settings }
+import ./window { one_tray_leaves_no_order_to_choose }
 
 // The longest wait under each order.
 pub data LongestWaits { oldest_first: Int, newest_first: Int }
@@ -23,6 +24,7 @@ pub fn remark_on(settings: Settings) -> Remark? {
 
   oldest = Night(Settings { ..settings, order: :oldest_first })
   newest = Night(Settings { ..settings, order: :newest_first })
+  proof if settings.room_in_use() == 1 { one_tray_leaves_no_order_to_choose(oldest, newest) }
   if newest.count(:monster) > oldest.count(:monster) { return none }
   if settings.lane != :dug_up { return :no_queue }
   if settings.room == 1 { return :one_tray }

@@ -21,6 +21,7 @@ pub fn plan(pace: Pace, route: Route, seed: Seed) -> Timetable {
   claim every turn in result.turns { turn.loaded <= last_loaded }
   claim are_mixed_in_turn(result.batches, pace, route)
   claim are_taken_in_turn(result.turns, result.batches, route)
+  claim are_held_for_room(result.batches, result.turns, route.room)
   claim every i in 0..tray_count {
     hesitations(seed, :mixer, tray_count).get(i) == result.batches[i].hesitation
       and hesitations(seed, :carriers, tray_count).get(i) == result.turns[i].hesitation
@@ -30,6 +31,17 @@ pub fn plan(pace: Pace, route: Route, seed: Seed) -> Timetable {
   at_crossing = hesitations(seed, :carriers, tray_count)
   var batches = List<Batch>(), turns = List<Turn>(), free = 0, clear: Int = route.opens
   for done in 0..tray_count {
+    invariant batches.size == done and are_mixed_in_turn(batches, pace, route)
+    invariant turns.size == done and are_taken_in_turn(turns, batches, route)
+    invariant are_held_for_room(batches, turns, route.room)
+    invariant free == if done == 0 { 0 } else { batches[done - 1].mixed }
+    invariant clear == if done == 0 { route.opens } else { turns[done - 1].landed }
+
+    // The slowest turn is one baker's 22 minutes and a look at the moon, and the slowest batch
+    // is 24.
+    invariant clear <= 90 + 28 * done and every turn in turns { turn.taken <= 62 + 28 * done }
+    invariant free <= if route.room is none { 24 * done } else { 58 + 28 * done }
+
     number = done + 1
     begun = max(free, room_made(turns, route.room))
     mixed = begun + pace + at_mixer[done].minutes
@@ -68,6 +80,16 @@ spec fn are_mixed_in_turn(batches: [Batch], pace: Pace, route: Route) -> Bool {
       and batch.mixed == batch.begun + pace + batch.hesitation.minutes
       and batch.queued == batch.mixed + route.approach.minutes
       and every i in 0..j { batches[i].mixed <= batch.begun }
+  }
+}
+
+// A hold begins when the mixer is free, and ends with the turn that makes room.
+pub spec fn are_held_for_room(batches: [Batch], turns: [Turn], room: Room?) -> Bool {
+  batches.size == turns.size and every j in 0..batches.size {
+    free = if j == 0 { 0 } else { batches[j - 1].mixed }
+    batches[j].begun == free + batches[j].held
+      and batches[j].begun
+        == if room is some(trays) and j >= trays { max(free, turns[j - trays].taken) } else { free }
   }
 }
 
