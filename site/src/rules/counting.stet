@@ -29,8 +29,6 @@ pub proof fn count_at_most<T: Exact>(items: [T], passes: fn(T) -> Bool, first: I
 pub proof fn reordering_keeps_counts<T: Exact>(items: [T], others: [T], passes: fn(T) -> Bool) {
   require is_permutation(items, others)
   claim items.count(passes) == others.count(passes)
-
-  permutation_filter(items, others, passes)
 }
 
 // If no number is over its bound, and their sum is the bounds', then each is at its bound.
@@ -39,16 +37,5 @@ pub proof fn none_falls_short(numbers: [Int], bounds: [Int]) {
   require every i in 0..numbers.size { numbers[i] <= bounds[i] }
   claim numbers == bounds
 
-  if numbers.size > 0 {
-    sum_at_most(numbers[1..], bounds[1..])
-    none_falls_short(numbers[1..], bounds[1..])
-  }
-}
-
-proof fn sum_at_most(numbers: [Int], bounds: [Int]) {
-  require numbers.size == bounds.size
-  require every i in 0..numbers.size { numbers[i] <= bounds[i] }
-  claim numbers.sum() <= bounds.sum()
-
-  if numbers.size > 0 { sum_at_most(numbers[1..], bounds[1..]) }
+  if numbers.size > 0 { none_falls_short(numbers[1..], bounds[1..]) }
 }

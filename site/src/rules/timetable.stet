@@ -33,9 +33,11 @@ pub fn plan(pace: Pace, route: Route, seed: Seed) -> Timetable {
   for done in 0..tray_count {
     invariant batches.size == done and are_mixed_in_turn(batches, pace, route)
     invariant turns.size == done and are_taken_in_turn(turns, batches, route)
-    invariant are_held_for_room(batches, turns, route.room)
     invariant free == if done == 0 { 0 } else { batches[done - 1].mixed }
     invariant clear == if done == 0 { route.opens } else { turns[done - 1].landed }
+
+    // A batch only ever waits for a turn that's already planned.
+    invariant are_held_for_room(batches, turns, route.room)
 
     // The slowest turn is one baker's 22 minutes and a look at the moon, and the slowest batch
     // is 24.

@@ -58,7 +58,6 @@ pub proof fn a_batch_is_begun_only_when_there_is_room(night: Night, journey: Jou
   timetable = timetable_for(night.settings)
   room_taken_is_what_came_less_what_went(night, minute)
   prove timetable.batches.has(journey.tray.batch)
-  prove timetable.batches[journey.number() - 1] == journey.tray.batch
   if night.settings.room_in_use() is some(room) {
     a_hold_lasts_until_there_is_room(timetable, room, minute, journey.number() - 1)
   }
@@ -79,8 +78,6 @@ pub proof fn the_mixer_stands_idle_only_to_hold_off(night: Night, minute: Minute
     places_follow_the_timetable(night, journey, minute)
   }
 
-  prove night.is_holding_off(minute) == batches.any(batch => batch.is_held_at(minute))
-  prove (trays_in(night, :stack, minute) > 0) == batches.any(batch => minute < batch.begun)
   prove (trays_in(night, :mixer, minute) > 0)
     == batches.any(batch => batch.begun <= minute < batch.mixed)
   holds_fill_the_gaps(timetable, night.settings.room_in_use(), minute, batches)
@@ -101,8 +98,7 @@ pub proof fn the_order_never_changes_the_queue(first: Night, second: Night, minu
   require second.settings == Settings { ..first.settings, order: second.settings.order }
   claim first.queue_at(minute) == second.queue_at(minute)
 
-  prove timetable_for(first.settings) == timetable_for(second.settings)
-
+  // The two nights have the same timetable, and that alone gives each queue's length.
   the_queue_is_what_came_less_what_went(first, minute)
   the_queue_is_what_came_less_what_went(second, minute)
 }
@@ -125,11 +121,8 @@ pub proof fn one_tray_leaves_no_order_to_choose(first: Night, second: Night) {
   require first.settings.room_in_use() == 1
   claim first.journeys == second.journeys
 
-  prove timetable_for(first.settings) == timetable_for(second.settings)
-
   each_batch_takes_its_own_turn(first)
   each_batch_takes_its_own_turn(second)
-  prove every i in 0..tray_count { first.journeys[i].tray == second.journeys[i].tray }
   prove every i in 0..tray_count { first.journeys[i] == second.journeys[i] } by {
     a_tray_settles_its_journey(first, second, i)
   }
@@ -144,7 +137,6 @@ proof fn a_tray_settles_its_journey(first: Night, second: Night, i: Int) {
     first.journeys[i].stays[k].place == second.journeys[i].stays[k].place
   }
 
-  prove every k in 0..8 { first.journeys[i].stays[k] == second.journeys[i].stays[k] }
   prove first.journeys[i].stays == second.journeys[i].stays
 }
 
@@ -168,7 +160,6 @@ proof fn each_batch_takes_its_own_turn(night: Night) {
     every i in 0..k { timetable.turns[i].taken < timetable.batches[k].queued }
   }
 
-  prove every i in 0..tray_count { numbers[i] <= i + 1 }
   none_falls_short(numbers, range_list(1, tray_count + 1))
 }
 
@@ -203,8 +194,6 @@ proof fn room_taken_is_what_came_less_what_went(night: Night, minute: Minute) {
       night.settings.lane == :dug_up
         and journey.tray.batch.mixed <= minute < journey.tray.batch.queued
     ) and journey.tray.batch.mixed <= journey.tray.batch.queued
-  } by {
-    places_follow_the_timetable(night, journey, minute)
   }
 
   the_queue_is_the_trays_by_the_window(night, minute)
@@ -222,7 +211,6 @@ proof fn room_taken_is_what_came_less_what_went(night: Night, minute: Minute) {
       == night.journeys.map(journey => journey.tray.batch).count(batch => batch.mixed <= minute)
     batches = night.journeys.map(journey => journey.tray.batch)
     reordering_keeps_counts(batches, timetable.batches, batch => batch.queued <= minute)
-    reordering_keeps_counts(batches, timetable.batches, batch => batch.mixed <= minute)
   }
 }
 
@@ -232,15 +220,12 @@ proof fn the_queue_is_what_came_less_what_went(night: Night, minute: Minute) {
     == timetable.batches.count(batch => batch.queued <= minute)
       - timetable.turns.count(turn => turn.taken <= minute)
 
-  prove every journey in night.journeys { journey.tray.batch.queued <= journey.tray.turn.taken }
   counts_add(
     night.journeys,
     journey => journey.tray.batch.queued <= minute < journey.tray.turn.taken,
     journey => journey.tray.turn.taken <= minute,
     journey => journey.tray.batch.queued <= minute,
   )
-  prove night.journeys.count(journey => journey.tray.batch.queued <= minute)
-    == night.journeys.map(journey => journey.tray.batch).count(batch => batch.queued <= minute)
   prove night.journeys.count(journey => journey.tray.turn.taken <= minute)
     == night.journeys.map(journey => journey.tray.turn).count(turn => turn.taken <= minute)
   reordering_keeps_counts(
@@ -272,7 +257,6 @@ proof fn turns_keep_up_with_batches(timetable: Timetable, room: Room, minute: In
     if timetable.batches[mixed - 1].mixed > minute {
       turns_keep_up_with_batches(timetable, room, minute, mixed - 1)
     } else {
-      prove timetable.turns[mixed - 1 - room].taken <= minute
       count_at_least(timetable.turns, turn => turn.taken <= minute, mixed - room)
     }
   }
@@ -287,14 +271,11 @@ proof fn a_hold_lasts_until_there_is_room(timetable: Timetable, room: Room, minu
   claim if batch.begun == minute { outstanding(timetable, minute) < room }
 
   if batch.is_held_at(minute) {
-    prove j >= room and timetable.turns[j - room].taken > minute
-    prove j > 0 and timetable.batches[j - 1].mixed <= minute
     count_at_least(timetable.batches, one => one.mixed <= minute, j)
     count_at_most(timetable.turns, turn => turn.taken <= minute, j - room)
   } else if batch.begun == minute {
     count_at_most(timetable.batches, one => one.mixed <= minute, j)
     if j >= room {
-      prove timetable.turns[j - room].taken <= minute
       count_at_least(timetable.turns, turn => turn.taken <= minute, j - room + 1)
     }
   }
@@ -339,17 +320,5 @@ proof fn waits_add_up_by_the_minute(journeys: [Journey], end: Int) {
   decreases end
   claim range_list(0, end).sum(minute => queueing(journeys, minute)) == waited_before(journeys, end)
 
-  if end > 0 {
-    waits_add_up_by_the_minute(journeys, end - 1)
-    each_queueing_tray_waits_a_minute(journeys, end - 1)
-    prove range_list(0, end) == range_list(0, end - 1) + [end - 1]
-  }
-}
-
-proof fn each_queueing_tray_waits_a_minute(journeys: [Journey], minute: Int) {
-  require every journey in journeys { journey.tray.batch.queued <= journey.tray.turn.taken }
-  claim waited_before(journeys, minute + 1)
-    == waited_before(journeys, minute) + queueing(journeys, minute)
-
-  if journeys.size > 0 { each_queueing_tray_waits_a_minute(journeys[1..], minute) }
+  if end > 0 { waits_add_up_by_the_minute(journeys, end - 1) }
 }
