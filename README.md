@@ -25,7 +25,7 @@ A tray's *wait* is its time in the queue, so a deliberate rest is shown separate
 
 The brief doesn't say whose the hesitations are. Here each belongs to a turn at the mixer or the crossing, whichever tray is in hand. That's why the two orders have exactly the same average, and not just nearly.
 
-Newest first doesn't breed monsters on every night. When caption 4's table gives it no more than oldest first, a remark under the table gives the first reason that fits: the lane is open, there's room for only one tray, neither order has a monster, or the queue bred one or more already. The last two give the longest wait under each order.
+Newest first doesn't breed monsters on every night. When caption 4's table gives it no more than oldest first, a remark under the table gives the first reason that fits: the lane is open, there's room for only one tray, neither order has a monster, or the queue bred one or more monsters already. The last two give the longest wait under each order.
 
 A seed runs from 1 to 999, and takes effect as it's typed. Anything else is refused, and leaves the seed that there was before the typing. The refusal stays while that text is in the field, and then until the caption or the night next changes.
 
@@ -38,7 +38,7 @@ A seed runs from 1 to 999, and takes effect as it's typed. Anything else is refu
 
 The proofs are for every setting and seed. They stop at the numbers that the views are given, so whatever is on the screen is only tested.
 
-Two kinds of test come up often below. *The model,* in rules/night.tests, plays a night minute by minute on any of the three lanes, and takes only the seed's hesitations from the real rules. *The sample nights,* in helpers.tests, are five that have every lane and both orders. They're set up by the page's controls and then read back.
+Two kinds of test come up often below. *The model,* in rules/night.tests, plays a night minute by minute on any of the three lanes and under any limit, and takes only the seed's hesitations from the real rules. *The sample nights,* in helpers.tests, are seven that have every lane, both orders, a limit that's in use and one that isn't. They're set up by the page's controls and then read back.
 
 ### Every tray is always somewhere
 
@@ -48,7 +48,7 @@ Two kinds of test come up often below. *The model,* in rules/night.tests, plays 
 ### All three plates show the same night
 
 - **Proved:** The list that the plates are drawn from has the whole night, from tray 1 to tray 24. The night lasts until every loaf is on the shelf, and its longest wait is some tray's, with none longer.
-- **Only tested:** The page works out one night from its controls, and gives it to every plate. On the sample nights, each tray's row on Plate II has its own stays and hesitations, and its loaf is the same on all three plates and on the phone's strip. The plates agree on the time, and on the tray that's touched, even one that crosses out of turn. The counts of each family and species are right.
+- **Only tested:** The page works out one night from its controls, and gives it to every plate. On the sample nights, each tray's row on Plate II has its own hold, stays and hesitations, and its loaf is the same on all three plates and on the phone's strip. The plates agree on the time, and on the tray that's touched, even one that crosses out of turn. The counts of each family and species are right.
 
 ### A loaf follows only from time and warmth
 
@@ -60,6 +60,16 @@ Two kinds of test come up often below. *The model,* in rules/night.tests, plays 
 - **Proved:** Two nights with the same seed have the same hesitation over each batch and at each turn, however their other settings differ. The night of a caption, or of a species in the key, has the seed that it's given. "Another night" always changes the seed, and nothing else. The compiler also checks that the page uses chance only to draw a new seed.
 - **Only tested:** Different seeds hesitate differently. The plates show the seed that's in the field, the page keeps it, and Plates I and II show its hesitations at the right minutes, on every lane.
 
+### The mixer holds off just when there's no room
+
+- **Proved:** The hoist and the window together never have more trays than the limit, and a batch is begun only when they have fewer. The mixer holds off only when they have just that many, so never on an open lane or with no limit. While any tray is still in the stack, the mixer is either mixing or holding off.
+- **Only tested:** With no limit, 396 nights have the same times, places and loaves as before there was a slider for it. They have every pace, number of hands, lane and order. Each tray's minutes of holding, and their total, are the model's. The sign, the idle baker, the marks on Plate II and the card show them. A new seed keeps the limit, and the captions' tables follow it.
+
+### The queue's length doesn't depend on the order
+
+- **Proved:** The queue's length at any minute is the number of trays by the window. Under any limit or none, it's the same for both orders, and the lengths at each minute of the night add up to its total wait. The fullest is one of those lengths, with none greater.
+- **Only tested:** On the sample nights, the chart has that height at every minute. It gives the right count and fullest, to a screen reader too, and draws a limit at its height. Its scale holds the briskest mixer and the slowest plank, with every seed.
+
 ### Newest first leaves the average wait unchanged, and breeds monsters
 
 - **Proved:** Each turn takes the oldest or the newest tray in the queue, whichever the night's settings say. A tray's wait is the time that it spends there, and both orders have the same total.
@@ -67,8 +77,8 @@ Two kinds of test come up often below. *The model,* in rules/night.tests, plays 
 
 ### A remark is true of the two nights in its table
 
-- **Proved:** There's a remark just when newest first has no more monsters than oldest first. It says that nothing queues just when the lane is open, and then no tray waits under either order. If it says that no tray rises far enough, none reaches a monster's 170% under either order. If it says that the queue bred monsters already, some tray reaches that under oldest first. The longest waits that it gives are those of the two nights.
-- **Only tested:** On that last kind of night, newest first spares some tray that would have been a monster, and lengthens the longest wait. Each remark has the right words, shows only on caption 4, and moves no slider as it comes and goes, in five sizes of window.
+- **Proved:** There's a remark just when newest first has no more monsters than oldest first. It says that nothing queues just when the lane is open, and then no tray waits under either order. It says that one tray leaves no order to choose just when the lane is up with room for 1, and then every tray has the same journey under both. If it says that no tray rises far enough, none reaches a monster's 170% under either order. If it says that the queue bred a monster already, just one tray reaches that under oldest first, and if it says monsters, two or more do. The longest waits that it gives are those of the two nights.
+- **Only tested:** On those last two kinds of night, under every limit, newest first spares some tray that would have been a monster, and lengthens the longest wait. Each remark has the right words, shows only on caption 4, and moves no slider as it comes and goes, in five sizes of window.
 
 ### Reopening the lane ruins the bread
 
@@ -77,20 +87,20 @@ Two kinds of test come up often below. *The model,* in rules/night.tests, plays 
 
 ### The guide can be read and followed
 
-- **Only tested:** What each caption says of its night is true with every seed. Each species' name fits under its loaf, at five widths. No ring's label is where an aside can be, on both open lanes and on two nights with the slowest queue. No time of night is split over two lines, at 61 widths. A seed's refusal stays and goes when it should. Tab keeps every control in sight in four sizes of window, and Enter and Escape never lose the focus. The one exception is that a touched loaf may be behind its own card.
+- **Only tested:** What each caption says of its night is true with every seed. Each species' name fits under its loaf, at five widths. No ring's label is where an aside can be, on both open lanes and on three nights with the slowest queue, one of which has a limit and its sign. At 1366 by 768, the three plates and every control are on the first screen under every caption, and a phone has all four sliders in reach together. No time of night is split over two lines, at 61 widths. A seed's refusal stays and goes when it should. Tab keeps every control in sight in four sizes of window, and Enter and Escape never lose the focus. The one exception is that a touched loaf may be behind its own card.
 
 ### Panics
 
-It's proved that working out a night never panics. Nor does asking for its length, its longest wait or its remark, or where a tray is at any minute of the day, how far it has risen or where it lingered. The views and most of the drawing code are only checked at run time, and one test tries them with random steps.
+It's proved that working out a night never panics. Nor does asking for its length, its longest wait, its queue's lengths or its remark, or where a tray is at any minute of the day, how far it has risen or where it lingered. The views and most of the drawing code are only checked at run time, and one test tries them with random steps.
 
 ## Where things are
 
 Everything is in site/src.
 
-- rules/ works out a night, and has most of the proofs.
+- rules/ works out a night, and has most of the proofs. Those about the limit and the queue's length are in window.stet.
 - drawing/ turns loaves and journeys into coordinates, and has the proofs about tracks.
 - state/ has what the reader can change: the settings, the clock, the loaf that's touched and the open caption.
-- plates/ has the three plates, and scene/ has the parts of Plate I.
+- plates/ has the three plates and the queue's chart, and scene/ has the parts of Plate I.
 - chapters.stet and field_notes.stet have the prose.
 
 ## Stet's parts
