@@ -204,3 +204,23 @@ test "with no limit, every night is as it was" {
 
   expect folded == 369_198_263
 }
+
+// This answer was taken before there was a third order.
+test "with oldest first or newest first, every night under a limit is as it was" {
+  set_time_limit(120s)
+  var folded = 0, nights = 0
+  for room in 1..=12 {
+    for hands in 1..=6 {
+      for lane in Lane.all {
+        for order in [Order.oldest_first, Order.newest_first] {
+          nights += 1
+          (pace, chill) = (8 + nights % 11, nights % 25)
+          settings = Settings { pace, hands, chill, room, order, lane, seed: nights }
+          folded = fingerprint(Night(settings), folded)
+        }
+      }
+    }
+  }
+
+  expect folded == 920_357_844
+}
