@@ -43,7 +43,7 @@ fn turn_back() {
 view Evidence(chapter: Chapter, settings: Settings) {
   if chapter == :newest {
     <Comparison>
-      for order in Order.all {
+      for order in [Order.oldest_first, Order.newest_first] {
         <Outcome label={order.label} night={Night(Settings { ..settings, order })}/>
       }
     </Comparison>

@@ -1,5 +1,5 @@
 import test_tabs { BrowserTab, css, open_tab }
-import ./helpers { attribute_of, encloses, open_steady_night, text_of }
+import ./helpers { attribute_of, encloses, open_ready_first, open_steady_night, text_of }
 
 with test_tabs
 
@@ -218,6 +218,26 @@ test "the last caption's table fits its widest figures, and moves no slider" {
     expect not tab.overflows_horizontally(css(".caption"))
     tab.click("Return to the caption’s night")
   }
+}
+
+test "caption 4 still compares the first two orders, and a page turn leaves ready first behind" {
+  tab = open_ready_first(caption: 4)
+  expect text_of(tab, ".census li") == "22 good | 1 overblown | 1 monstrous"
+  expect tab.is_visible("21. Portly Puffin") and tab.is_visible("1. Hollow-crowned Lingerer")
+  expect text_of(tab, "tbody tr") == "Oldest first 71.8 min 24 0 | Newest first 71.8 min 1 4"
+  expect tab.count(css(".remark")) == 0
+  tab.click("Reopen the lane")
+  expect text_of(tab, ".choice [aria-pressed=true]") == "Oldest first | Reopened"
+}
+
+test "the tables on captions 5 and 7 follow ready first" {
+  expect text_of(open_ready_first(caption: 5), "tbody tr")
+    == "Dug up 71.8 min 22 1 | Reopened 0.0 min 0 0"
+  tab = open_last_caption()
+  tab.type("Room by the window", "6")
+  tab.click("Ready first")
+  expect text_of(tab, "tbody th, tbody td:nth-of-type(2), tbody td:nth-of-type(3)")
+    == "No limit | 14 | 9 | Room for 6 | 21 | 3"
 }
 
 test "no other caption has a remark" {

@@ -16,7 +16,7 @@ pub table Chapter | title: Str              | onward: Str {
 pub const advised_room: Room = 4
 
 pub fn Chapter.settings(self, seed: Seed) -> Settings {
-  claim result.seed == seed
+  claim result.seed == seed and result.order != :ready_first
 
   first_night = Settings { pace: 9, hands: 2, chill: 12, seed }
   match self {

@@ -1,6 +1,6 @@
 import test_tabs { BoundingBox, BrowserTab, css }
 import ./helpers {
-  encloses, missing, open_each_sample_night, open_steady_night, text_of, whole_loaf,
+  encloses, missing, open_each_sample_night, open_ready_first, open_steady_night, text_of, whole_loaf,
 }
 import ./rules/night { Night }
 import ./words { average_wait }
@@ -69,6 +69,39 @@ test "a switch stays down when it's pressed twice" {
   tab.double_click("Reopened")
   expect text_of(tab, ".choice [aria-pressed=true]") == "Newest first | Reopened"
   expect tab.texts(css(".flock .name")).count(name => name.ends_with("Lesser Doorstop")) == 24
+}
+
+test "ready first is the third order, and makes caption 1's night the reader's own" {
+  tab = open_ready_first()
+  expect text_of(tab, "[aria-label='Which tray is taken'] button")
+    == "Oldest first | Newest first | Ready first"
+  expect text_of(tab, ".census li") == "14 good | 1 overblown | 9 monstrous"
+  expect text_of(tab, ".suggestion").starts_with("The plates now show a night of your own.")
+  tab.click("Oldest first")
+  expect text_of(tab, ".census li") == "4 good | 7 overblown | 13 monstrous"
+}
+
+test "ready first follows the chill, and a new seed keeps it" {
+  tab = open_ready_first()
+  tab.type("Chill of the night", "4")
+  expect tab.is_visible("14 °C")
+  expect text_of(tab, ".census li") == "12 good | 1 overblown | 11 monstrous"
+  tab.type("Chill of the night", "12")
+  tab.type("Seed", "2")
+  expect text_of(tab, ".choice [aria-pressed=true]") == "Ready first | Dug up"
+  expect text_of(tab, ".census li") == "14 good | 2 overblown | 8 monstrous"
+  tab.click("Another night")
+  expect text_of(tab, ".choice [aria-pressed=true]") == "Ready first | Dug up"
+}
+
+test "the three orders fit side by side, in the narrowest margins and on a phone" {
+  set_time_limit(120s)
+  tab = open_ready_first()
+  for width in [320, 761, 1101, 1366] {
+    tab.resize(width, 768)
+    expect not tab.overflows_horizontally(css("[aria-label='Which tray is taken']"))
+    expect not tab.overflows_horizontally(css("html"))
+  }
 }
 
 test "a seed that's out of range is refused, and the night stays as it was" {

@@ -16,7 +16,7 @@ pub fn open_steady_night() -> BrowserTab {
 
 pub fn text_of(tab: BrowserTab, selector: Str) -> Text { tab.texts(css(selector)).join(" | ") }
 
-// These have every lane, both orders, and a limit that's in use and one that isn't. With newest
+// These have every lane, every order, and a limit that's in use and one that isn't. With newest
 // first, a tray's number isn't its turn's.
 pub const sample_nights = [
   Settings { pace: 9, hands: 2, chill: 12, seed: 77 },
@@ -26,6 +26,7 @@ pub const sample_nights = [
   Settings { pace: 18, chill: 24, order: :newest_first, lane: :rested, seed: 513 },
   Settings { pace: 10, hands: 1, room: 3, order: :newest_first, seed: 8 },
   Settings { pace: 8, room: 2, lane: :rested, seed: 31 },
+  Settings { pace: 9, hands: 2, chill: 20, room: 9, order: :ready_first, seed: 64 },
 ]
 
 // Sets a night up by the controls, as a reader would, and works out what the page should show.
@@ -41,6 +42,15 @@ pub fn open_night(settings: Settings) -> (BrowserTab, Night) {
   tab.type("Chill of the night", "{settings.chill}")
   tab.type("Room by the window", "{settings.room else 13}")
   (tab, Night(settings))
+}
+
+// Opens the guide at a caption, counting from 1, and presses "Ready first".
+pub fn open_ready_first(caption: Int = 1) -> BrowserTab {
+  tab = open_tab("/")
+  tab.click("Pause")
+  for _ in 1..caption { tab.click(css("#onward")) }
+  tab.click("Ready first")
+  tab
 }
 
 // This is caption 1's night, with room for 4.

@@ -21,7 +21,7 @@ claim every species: Species { identify(type_specimen(species)) == species }
 
 // A night on which the species is sure to appear, whatever the seed.
 pub fn habitat(species: Species, seed: Seed) -> Settings {
-  claim result.seed == seed and result.room is none
+  claim result.seed == seed and result.room is none and result.order != :ready_first
 
   match species {
     :doorstop => Settings { lane: :reopened, seed }

@@ -15,6 +15,9 @@ pub data Loaf { gas: Int, chill: Int }
 // The gas in a loaf that has risen just enough, which takes about 71 minutes at 22 °C.
 const perfect_gas = 64_000
 
+// The bakers call dough ready once it has risen this far.
+pub const ready_rise = 50
+
 // Dough that's colder than this grows a skin.
 const skinning_point = 14
 
@@ -42,6 +45,11 @@ pub fn Loaf.rise(self) -> Int {
   }
 
   @gas / (perfect_gas / 100)
+}
+
+// How much longer the dough needs at this warmth before it's ready.
+pub fn Loaf.minutes_until_ready(self, warmth: Celsius) -> Int {
+  max(0, risen_to(ready_rise).gas - @gas).ceil_div(Spell { minutes: 1, warmth }.gas())
 }
 
 pub fn risen_to(rise: Int, chill: Int = 0) -> Loaf {

@@ -29,7 +29,7 @@ pub type Night { pub readonly settings: Settings, pub readonly journeys: List<Jo
   // The trays cross in the order that was chosen.
   claim every j in 0..@journeys.size {
     every i in 0..j {
-      may_cross_before(@journeys[i].tray, @journeys[j].tray, @settings.order)
+      may_cross_before(@journeys[i].tray, @journeys[j].tray, @settings)
     }
   }
   // The seed alone says how the mixer hesitates over each batch, and the carriers over each turn.
@@ -83,11 +83,21 @@ spec fn has_its_places_warmth(stay: Stay, air: Int) -> Bool {
   }
 }
 
-// Newest first lets an older tray go ahead only if the newer one hasn't yet joined the queue.
-spec fn may_cross_before(tray: Tray, other: Tray, order: Order) -> Bool {
-  match order {
+// Newest first lets an older tray go ahead only if the newer one hasn't yet joined the queue. Ready
+// first does so only if the newer one isn't yet ready, and takes an unready tray only if it's
+// oldest.
+spec fn may_cross_before(tray: Tray, other: Tray, settings: Settings) -> Bool {
+  match settings.order {
     :oldest_first => tray.batch.number < other.batch.number
     :newest_first => tray.batch.number > other.batch.number or tray.turn.taken < other.batch.queued
+    :ready_first => {
+      ready_after = route(settings).ready_after(settings.night_air())
+      if tray.batch.number > other.batch.number {
+        tray.wait() >= ready_after
+      } else {
+        tray.turn.taken - other.batch.queued < ready_after
+      }
+    }
   }
 }
 
@@ -101,7 +111,7 @@ pub fn Night.new(settings: Settings) -> Night {
   claim if settings.lane == :rested { are_all(result.journeys, :cottager) }
 
   Timetable { batches, turns } = plan(settings.pace, route(settings), settings.seed)
-  trays = serve(batches, turns, settings.order)
+  trays = serve(batches, turns, settings.order, route(settings).ready_after(settings.night_air()))
   journeys = trays.map(tray => follow(tray, settings))
 
   // The journeys have the numbers of the batches, and the waits of the trays.
@@ -114,7 +124,7 @@ pub fn Night.new(settings: Settings) -> Night {
   // A tray's number leads back to its batch, and so to its age and its hesitation.
   prove every tray in trays { batches.get(tray.batch.number - 1) == tray.batch }
   prove every j in 0..trays.size {
-    every i in 0..j { may_cross_before(trays[i], trays[j], settings.order) }
+    every i in 0..j { may_cross_before(trays[i], trays[j], settings) }
   }
 
   // So does a journey's, since it keeps its tray.

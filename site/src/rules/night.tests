@@ -42,6 +42,8 @@ fn ModelTray.move_on(edit self, lane: Lane, minute: Int) {
 
 fn ModelTray.is_queueing(self) -> Bool { @place is :window | :doorstep }
 
+fn ModelTray.is_ready(self) -> Bool { @place == :window and 2 * @gas >= 64_000 }
+
 fn ModelTray.spend_a_minute(edit self, air: Int) {
   warmth = match @place {
     :stack | :mixer | :oven | :shelf => return
@@ -80,7 +82,12 @@ fn Model.begin_crossing(edit self, minute: Int) {
   if @trays.any(tray => tray.place is :plank | :lane) { return }
   oldest = @trays.find_where(tray => tray.is_queueing()) else return
   newest = @trays.find_last_where(tray => tray.is_queueing()) else return
-  next = if @settings.order == :oldest_first { oldest } else { newest }
+  next = match @settings.order {
+    :oldest_first => oldest
+    :newest_first => newest
+    :ready_first => @trays.find_last_where(tray => tray.is_ready()) else oldest
+  }
+
   pause = hesitations(@settings.seed, :carriers, 24)[@crossings].minutes
   @crossings += 1
   if @settings.lane == :dug_up {
@@ -137,7 +144,7 @@ test "so does a night with every slider at one of its ends" {
     pace: each(8, 18),
     hands: each(1, 6),
     chill: each(0, 24),
-    order: each(:oldest_first, :newest_first),
+    order: each(:oldest_first, :newest_first, :ready_first),
     lane: each(:dug_up, :reopened, :rested),
     seed: 999,
   })
@@ -146,19 +153,41 @@ test "so does a night with every slider at one of its ends" {
 test "so does a dug-up night under each limit" {
   set_time_limit(120s)
   (pace, hands) = each((8, 1), (12, 4), (18, 1), (18, 6))
-  order = each(Order.oldest_first, Order.newest_first)
+  order = each(Order.oldest_first, Order.newest_first, Order.ready_first)
   for room in 1..=12 {
     expect_the_models_night(Settings { pace, hands, room, order, seed: room })
   }
 }
 
-test "both orders have the same queue, whose lengths add up to the total wait" (
-  settings: Settings,
-) {
+test "so does ready first at each warmth, on a night that has turns with no tray ready" {
+  set_time_limit(120s)
+  (pace, hands) = each((9, 2), (12, 5))
+  for chill in 0..=24 {
+    expect_the_models_night(Settings { pace, hands, chill, order: :ready_first, seed: chill + 1 })
+  }
+}
+
+test "every order has the same queue, whose lengths add up to the total wait" (settings: Settings) {
   oldest = Night(Settings { ..settings, lane: :dug_up, order: :oldest_first })
-  newest = Night(Settings { ..oldest.settings, order: :newest_first })
-  expect oldest.queue_lengths() == newest.queue_lengths()
-  expect newest.queue_lengths().sum() == newest.total_wait()
+  for order in Order.all {
+    other = Night(Settings { ..oldest.settings, order })
+    expect oldest.queue_lengths() == other.queue_lengths()
+    expect other.queue_lengths().sum() == other.total_wait()
+  }
+}
+
+fn crossing_order(settings: Settings) -> List<Int> {
+  Night(settings).journeys.map(journey => journey.number())
+}
+
+test "ready first takes the first night's trays as they ripen, and then goes back for the rest" {
+  first_night = Settings { pace: 9, hands: 2, chill: 12, order: :ready_first }
+  expect crossing_order(first_night)
+    == [2, 4, 6, 8, 10, 11, 12, 14, 16, 18, 20, 22, 24, 23, 21, 19, 17, 15, 13, 9, 7, 5, 3, 1]
+  expect crossing_order(Settings { ..first_night, chill: 4 })[0] == 4
+
+  // In the frost, no tray is ready for any of the first four turns.
+  expect crossing_order(Settings { ..first_night, chill: 23 })[..6] == [1, 2, 3, 4, 5, 7]
 }
 
 test "the same settings give the same night" (settings: Settings) {
@@ -193,7 +222,7 @@ test "with no limit, every night is as it was" {
   for pace in 8..=18 {
     for hands in 1..=6 {
       for lane in Lane.all {
-        for order in Order.all {
+        for order in [Order.oldest_first, Order.newest_first] {
           nights += 1
           settings = Settings { pace, hands, chill: nights % 25, order, lane, seed: nights }
           folded = fingerprint(Night(settings), folded)

@@ -1,5 +1,5 @@
 // The places where a tray can be, how warm they are, and the way that leads through them.
-import ./dough { Celsius, Minutes }
+import ./dough { Celsius, Minutes, Spell, bake }
 import ./settings { Hands, Room, Settings }
 
 pub table Place | phrase: Str {
@@ -53,6 +53,14 @@ pub spec fn Route.is_short(self) -> Bool {
     and @opens <= 90
     and @crossing.minutes <= 22
     and @arrival.minutes <= 12
+}
+
+// The wait that makes a tray ready. Every tray comes to the queue the same way, so it's the same
+// for all of them.
+pub fn Route.ready_after(self, night_air: Celsius) -> Int {
+  on_the_way = @approach.place.warmth(night_air) else panic("no dough comes to the queue")
+  in_the_queue = @queue.warmth(night_air) else panic("no dough waits in the queue")
+  bake([Spell { minutes: @approach.minutes, warmth: on_the_way }]).minutes_until_ready(in_the_queue)
 }
 
 // The plank can't go out until the road-menders have gone home, at half past eleven.

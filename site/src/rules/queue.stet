@@ -26,9 +26,10 @@ pub data Tray { batch: Batch, turn: Turn }
 
 pub fn Tray.wait(self) -> Int { @turn.taken - @batch.queued }
 
-// Gives each turn a batch, and returns the trays in the order that they cross.
-pub fn serve(batches: [Batch], turns: [Turn], order: Order) -> List<Tray> {
-  proved require batches.size == turns.size
+// Gives each turn a batch, and returns the trays in the order that they cross. A batch is ready
+// once it has waited for `ready_after` minutes.
+pub fn serve(batches: [Batch], turns: [Turn], order: Order, ready_after: Int) -> List<Tray> {
+  proved require batches.size == turns.size and ready_after >= 0
 
   // Batches come oldest first, and no turn comes before there's a batch for it.
   proved require every j in 0..batches.size {
@@ -49,7 +50,9 @@ pub fn serve(batches: [Batch], turns: [Turn], order: Order) -> List<Tray> {
   claim result.sum(tray => tray.wait())
     == turns.sum(turn => turn.taken) - batches.sum(batch => batch.queued)
   claim every j in 0..result.size {
-    every i in 0..j { rightly_precedes(result[i], result[j].batch, order) }
+    every i in 0..j {
+      rightly_precedes(result[i], result[j].batch, order, ready_after)
+    }
   }
 
   var left: List<Batch> = batches
@@ -66,10 +69,10 @@ pub fn serve(batches: [Batch], turns: [Turn], order: Order) -> List<Tray> {
     invariant trays.sum(tray => tray.wait()) - left.sum(batch => batch.queued)
       == turns[..done].sum(past => past.taken) - batches.sum(batch => batch.queued)
     invariant every i in 0..done {
-      every j in 0..left.size { rightly_precedes(trays[i], left[j], order) }
+      every j in 0..left.size { rightly_precedes(trays[i], left[j], order, ready_after) }
     }
 
-    batch = left.remove(choose(left, turn.taken, order))
+    batch = left.remove(choose(left, turn.taken, order, ready_after))
     trays.push(Tray { batch, turn })
   }
 
@@ -77,17 +80,24 @@ pub fn serve(batches: [Batch], turns: [Turn], order: Order) -> List<Tray> {
 }
 
 // Whether it was right to take this tray and leave the other batch.
-spec fn rightly_precedes(tray: Tray, other: Batch, order: Order) -> Bool {
+spec fn rightly_precedes(tray: Tray, other: Batch, order: Order, ready_after: Int) -> Bool {
   match order {
     :oldest_first => other.queued > tray.batch.queued
     :newest_first => other.queued < tray.batch.queued or other.queued > tray.turn.taken
+    :ready_first => if tray.wait() >= ready_after {
+      other.queued < tray.batch.queued or tray.turn.taken - other.queued < ready_after
+    } else {
+      other.queued > tray.batch.queued
+    }
   }
 }
 
-fn choose(left: [Batch], minute: Int, order: Order) -> Int {
+fn choose(left: [Batch], minute: Int, order: Order, ready_after: Int) -> Int {
   match order {
     :oldest_first => 0
     :newest_first =>
       left.find_last_where(batch => batch.queued <= minute) else panic("the sill is bare")
+    // The plank never waits for the dough. If none is ready, the oldest is the nearest to it.
+    :ready_first => left.find_last_where(batch => minute - batch.queued >= ready_after) else 0
   }
 }

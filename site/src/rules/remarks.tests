@@ -3,7 +3,7 @@ import ./settings { Room }
 import ./species { identify }
 
 test "the first remark that fits is made, whichever order is chosen" {
-  steady = Settings { order: each(:oldest_first, :newest_first) }
+  steady = Settings { order: each(:oldest_first, :newest_first, :ready_first) }
   expect remark_on(steady) is none
   expect remark_on(Settings { ..steady, lane: each(:reopened, :rested) }) == :no_queue
   expect remark_on(Settings { ..steady, pace: 18, hands: 6 })

@@ -18,6 +18,7 @@ pub type Seed = Int where 1 <= it <= 999
 pub table Order | label: Str {
   oldest_first  | "Oldest first"
   newest_first  | "Newest first"
+  ready_first   | "Ready first"
 }
 
 pub table Lane | label: Str {
