@@ -29,7 +29,7 @@ fn expect_all_on_the_first_screen(tab: BrowserTab) {
   expect parts.filter(part => not encloses(screen, part)) == []
 }
 
-test "it shows every control too, under every caption and with a limit" {
+test "it shows every control too, under every caption, with a limit and with ready first" {
   set_time_limit(120s)
   tab = open_steady_night()
   tab.resize(1366, 768)
@@ -37,6 +37,8 @@ test "it shows every control too, under every caption and with a limit" {
     tab.click(css("#onward"))
     expect_all_on_the_first_screen(tab)
     tab.type("Room by the window", "12")
+    expect_all_on_the_first_screen(tab)
+    tab.click("Ready first")
     expect_all_on_the_first_screen(tab)
   }
 }
@@ -48,7 +50,7 @@ test "a held tray's card pushes nothing off that screen" {
     hands: 1,
     chill: each(0, 22),
     room: 8,
-    order: each(:oldest_first, :newest_first),
+    order: each(:oldest_first, :newest_first, :ready_first),
   })
 
   tab.resize(1366, 768)

@@ -1,5 +1,5 @@
 import test_tabs { css }
-import ./helpers { open_steady_night, text_of }
+import ./helpers { open_ready_first, open_steady_night, text_of }
 
 with test_tabs
 
@@ -35,4 +35,13 @@ test "going to find a species keeps the reader's seed, and so does coming back" 
   expect tab.value("Seed") == "77"
   tab.click("Return to the caption’s night")
   expect tab.value("Seed") == "77"
+}
+
+test "ready first is kept for a species that's about, and left behind for one that isn't" {
+  tab = open_ready_first()
+  tab.click("Find a Great Collapsed Bloomer")
+  expect text_of(tab, ".choice [aria-pressed=true]") == "Ready first | Dug up"
+  tab.click("Find a Lesser Doorstop")
+  expect text_of(tab, ".choice [aria-pressed=true]") == "Oldest first | Reopened"
+  expect tab.count(css(".ready")) == 0
 }

@@ -9,6 +9,7 @@
 .stay { fill: var(--tint); stroke-width: .5 }
 .now { fill: var(--madder); stroke: var(--madder); pointer-events: none }
 .hold { stroke: var(--madder); stroke-width: 5; stroke-dasharray: .9 1.3; stroke-linecap: butt }
+.ready { stroke-width: 1.5; stroke-linecap: butt }
 .pause { fill: var(--plate); stroke-width: .7 }
 
 .legend {
@@ -26,6 +27,7 @@
 
 .legend li { margin: 0 }
 .legend .dot { width: .45rem; height: .45rem; border-radius: 50% }
+.legend .tick { width: 2px; background: var(--ink); border: 0 }
 
 .legend .strokes {
   height: .45rem;
@@ -47,6 +49,6 @@
 
 /* If the legend takes a second line, the chart gives way, so Plate III stays on a laptop's screen. */
 @media (width > 1100px) {
-  .plate:has(.chart) { max-height: 30rem }
+  :global(#plate-II) { max-height: 30rem }
   .chart { min-height: 0 }
 }

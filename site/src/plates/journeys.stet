@@ -1,6 +1,7 @@
 // Plate II, which has a ribbon for each tray that thickens as its dough rises, above a chart of
 // the queue.
 import ../drawing/geometry { Point, ramp }
+import ../rules/dough { ready_rise }
 import ../rules/hesitations { Hesitation }
 import ../rules/journey { Journey, Stay }
 import ../rules/night { Night }
@@ -49,7 +50,7 @@ view Chart(night: Night) {
         <text class="hour" x={x} y="11">{hour_name(minute)}</text>
       }
       for journey in night.as_mixed() key journey.number() {
-        <Ribbon journey={journey} scale={@scale}/>
+        <Ribbon journey={journey} tick={tick_for(night, journey)} scale={@scale}/>
       }
     </g>
     <g transform="translate({left} {foot})"><QueueChart night={night} scale={@scale}/></g>
@@ -62,7 +63,7 @@ view Chart(night: Night) {
 }
 
 // Touching a ribbon is a shortcut for the pointer. The keyboard has the buttons on Plate III.
-view Ribbon(journey: Journey, scale: F64) {
+view Ribbon(journey: Journey, tick: Int?, scale: F64) {
   <g
     class="ribbon"
     role="presentation"
@@ -80,6 +81,9 @@ view Ribbon(journey: Journey, scale: F64) {
         hesitation={journey.hesitation_in(stay.place)}
         x={F64(stay.from + stay.until) / 2.0 * scale}
       />
+    }
+    if tick is some(minute) {
+      <path class="ready" d="M{(F64(minute) * scale).to_fixed(1)} -5v10"/>
     }
     <g transform="translate({F64(journey.baked()) * scale + 13.0} 5) scale(.15)">
       <WholeLoaf loaf={journey.loaf}/>
@@ -113,7 +117,15 @@ view Legend(night: Night) {
       <li><i class="swatch tint-{place.name}"></i>{place.name}</li>
     }
     <li><i class="swatch dot"></i>"a hesitation"</li>
+    if night.journeys.any(journey => tick_for(night, journey) is not none) {
+      <li><i class="swatch tick"></i>"ready, at {ready_rise}%"</li>
+    }
   </ul>
+}
+
+// Readiness is marked only when the bakers go by it.
+fn tick_for(night: Night, journey: Journey) -> Int? {
+  if night.settings.order == :ready_first { night.ready_at(journey) } else { none }
 }
 
 fn is_charted(stay: Stay) -> Bool { stay.minutes() > 0 and stay.place is not :stack | :shelf }

@@ -1,9 +1,9 @@
-import test_tabs { css }
+import test_tabs { BrowserTab, css }
 import ../helpers {
   attribute_of, encloses, limited_night, missing, open_night, open_each_sample_night,
-  open_steady_night, text_of, whole_loaf,
+  open_ready_first, open_steady_night, text_of, whole_loaf,
 }
-import ../rules/settings { Settings }
+import ../rules/settings { Order, Settings }
 
 with test_tabs
 
@@ -71,7 +71,7 @@ test "ribbons and hesitations shrink to the scale of a longer night" {
 }
 
 // Selectors for all that a tray's row should hold.
-fn row_of(journey: Journey, scale: F64) -> List<Text> {
+fn row_of(journey: Journey, order: Order, scale: F64) -> List<Text> {
   (batch, turn) = (journey.tray.batch, journey.tray.turn)
   var parts = journey.stays[1..7]
     .filter(stay => stay.from < stay.until)
@@ -90,18 +90,28 @@ fn row_of(journey: Journey, scale: F64) -> List<Text> {
     parts.push(".hold[d='M{from.to_fixed(1)} 0H{until.to_fixed(1)}']")
   }
 
+  by_the_window = journey.stays.first_where(stay => stay.place == :window)
+  if order == :ready_first and by_the_window is some(stay) {
+    for minute in stay.from..=stay.until {
+      if journey.dough_at(minute).rise() < 50 { continue }
+      parts.push(".ready[d='M{(F64(minute) * scale).to_fixed(1)} -5v10']")
+      break
+    }
+  }
+
   end = F64(turn.loaded + 24) * scale + 13.0
   parts.push("[transform='translate({end} 5) scale(.15)'] {whole_loaf(journey.loaf)}")
   row = ".ribbon[data-tray='{batch.number}'][transform='translate(22 {11 + 12 * batch.number})']"
   parts.map(part => "{row} {part}")
 }
 
-test "each tray's own row has its hold, its stays, its hesitations and its loaf, and nothing more" {
+test "each tray's own row has its hold, stays, hesitations, tick and loaf, and nothing more" {
   set_time_limit(120s)
   (tab, night) = open_each_sample_night()
-  parts = night.journeys.flat_map(journey => row_of(journey, 408.0 / F64(night.length())))
+  scale = 408.0 / F64(night.length())
+  parts = night.journeys.flat_map(journey => row_of(journey, night.settings.order, scale))
   expect missing(tab, parts) == []
-  expect tab.count(css(".hold, .stay, .pause, .ribbon .whole")) == parts.size
+  expect tab.count(css(".hold, .stay, .pause, .ready, .ribbon .whole")) == parts.size
   expect tab.texts(css(".tray-number")) == List.filled_by(24, i => "{i + 1}")
 }
 
@@ -154,4 +164,40 @@ test "the hours stretch to hold a night that too little room has made longer" {
   expect text_of(tab, ".hour").ends_with("7 | 8 | 9")
   chart = tab.bounding_box(css(".chart"))
   expect tab.bounding_boxes(css(".ribbon .whole")).count(loaf => encloses(chart, loaf)) == 24
+}
+
+// The time that a tray's tick marks, on a night of ten hours.
+fn tick_time(tab: BrowserTab, tray: Int) -> Text {
+  (x, _) = attribute_of(tab, ".ribbon[data-tray='{tray}'] .ready", "d").replace("M", "").cut(' ')
+  minute = x.to_float().map(across => (across / 0.68).round()) else panic("that isn't a tick")
+  time_of_day(minute.to_int() else panic("that isn't a minute"))
+}
+
+test "with ready first, each row has a tick where its tray became ready" {
+  tab = open_ready_first()
+  expect [1, 2, 3].map(tray => tick_time(tab, tray)) == ["11:15 pm", "11:25 pm", "11:35 pm"]
+  expect tab.count(css(".ready")) == 24 and tab.is_visible("ready, at 50%")
+  tab.type("Chill of the night", "4")
+  expect tick_time(tab, 4) == "11:27 pm"
+  tab.click(each("Oldest first", "Newest first"))
+  expect tab.count(css(".ready, .tick")) == 0 and not tab.is_visible("ready, at 50%")
+}
+
+test "a tray that's ready on the very minute of a turn is taken, and one that's a minute short isn't" {
+  (tab, night) = open_night(Settings { ..limited_night, room: 6, order: :ready_first })
+  expect [11, 12].map(tray => tick_time(tab, tray)) == ["2:08 am", "2:27 am"]
+  expect night.journeys[8..10].map(one => (one.number(), time_of_day(one.tray.turn.taken)))
+    == [(11, "2:08 am"), (3, "2:26 am")]
+}
+
+test "a tray that's taken before it's ready has no tick" {
+  tab = open_ready_first(caption: 2)
+  expect List.filled_by(5, i => tab.count(css(".ribbon[data-tray='{i + 1}'] .ready")))
+    == [0, 0, 0, 0, 1]
+}
+
+test "nor has any on an open lane, though a rest takes the dough past 50%" {
+  tab = open_ready_first()
+  tab.click(each("Reopened", "With a rest"))
+  expect tab.count(css(".ready, .tick")) == 0
 }

@@ -1,5 +1,7 @@
 import test_tabs { css }
-import ../helpers { attribute_of, limited_night, open_night, open_steady_night, text_of }
+import ../helpers {
+  attribute_of, limited_night, open_night, open_ready_first, open_steady_night, text_of,
+}
 
 with test_tabs
 
@@ -15,6 +17,18 @@ test "touching a loaf tells where it lingered" {
   ]
   expect text_of(tab, ".outcome")
     == "Mixed by 10:27 pm, in the oven at 12:09 am, and risen to 99% of just enough."
+}
+
+test "with ready first, tray 2 crosses first, and tray 1 lingers all night" {
+  tab = open_ready_first()
+  tab.type("Time of night", "90")
+  expect attribute_of(tab, ".tray[data-place=plank]", "data-tray") == "2"
+  tab.click("2. Neat Cottager")
+  expect text_of(tab, ".longest").starts_with("1 h 6 min by the window")
+  expect text_of(tab, ".outcome")
+    == "Mixed by 10:21 pm, in the oven at 12:00 am, and risen to 89% of just enough."
+  tab.click("1. Great Collapsed Bloomer")
+  expect text_of(tab, ".longest").starts_with("8 h 48 min by the window")
 }
 
 test "a held tray's card says so, apart from its stays" {

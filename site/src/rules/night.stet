@@ -3,7 +3,7 @@ import ./dough { Spell, longer_or_warmer_never_rises_less }
 import ./hesitations { hesitations }
 import ./journey { Journey, Stay, day_end }
 import ./places { Place, Route, route }
-import ./queue { Tray, serve }
+import ./queue { Minute, Tray, serve }
 import ./settings { Lane, Order, Pace, Seed, Settings }
 import ./species { Family, Species, identify }
 import ./timetable { Timetable, plan, tray_count }
@@ -300,6 +300,13 @@ pub fn Night.total_held(self) -> Int { @journeys.sum(journey => journey.tray.bat
 
 pub fn Night.is_holding_off(self, minute: Int) -> Bool {
   @journeys.any(journey => journey.tray.batch.is_held_at(minute))
+}
+
+// The minute at which a tray became ready, unless it left the window sooner or was never there.
+pub fn Night.ready_at(self, journey: Journey) -> Minute? {
+  ready_after = route(@settings).ready_after(@settings.night_air())
+  if @settings.lane != :dug_up or journey.tray.wait() < ready_after { return none }
+  journey.tray.batch.queued + ready_after
 }
 
 // The number of trays by the window.

@@ -17,6 +17,7 @@ data ModelTray {
   leaves: Int? = none,
   held: Int = 0,
   wait: Int = 0,
+  ready_at: Int? = none,
   gas: Int = 0,
   chill: Int = 0,
 }
@@ -100,6 +101,7 @@ fn Model.begin_crossing(edit self, minute: Int) {
 fn Model.play(edit self, minute: Int) {
   for edit tray in @trays {
     if tray.leaves == minute { tray.move_on(@settings.lane, minute) }
+    if tray.is_ready() and tray.ready_at is none { tray.ready_at = minute }
   }
 
   // A tray that's taken makes room in the same minute.
@@ -127,6 +129,7 @@ fn expect_the_models_night(settings: Settings) {
     expect journeys[i].loaf == Loaf { gas: tray.gas, chill: tray.chill }
     expect journeys[i].tray.wait() == tray.wait
     expect journeys[i].tray.batch.held == tray.held
+    expect night.ready_at(journeys[i]) == tray.ready_at
   }
 
   expect night.queue_lengths() == queue and night.fullest_queue() == queue.max()
