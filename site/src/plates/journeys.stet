@@ -19,7 +19,7 @@ const left = 22.0
 const width = 408.0
 
 // The lines of the hours and of the clock run down through both charts, as far as this.
-const foot = 365
+const foot = 373
 
 pub view JourneysPlate(night: Night) {
   <Plate numeral="II" title="The Trays on Passage">
@@ -42,7 +42,7 @@ pub view JourneysPlate(night: Night) {
 view Chart(night: Night) {
   live scale = width / F64(night.length())
 
-  <svg class="engraving chart" viewBox="0 0 460 370" role="group">
+  <svg class="engraving chart" viewBox="0 0 478 382" role="group">
     <g role="img" aria-label="Each tray’s journey through the hours">
       for minute in 0..=night.length() by 60 {
         x = left + F64(minute) * @scale

@@ -16,16 +16,18 @@ pub view QueueChart(night: Night, scale: F64) {
   live count = night.queue_at(clock.minute)
 
   <g class="queue" role="img" aria-label={description(night, clock.minute, @count, @fullest)}>
+    <path class="ground" d="M0 0V{level(most_trays)}h{@width.to_fixed(1)}V0Z"/>
+    // The numbers are on the right, so that they can't be read as more of the trays' own.
     for trays in 0..=most_trays by 10 {
       <path class="level" d="M0 {level(trays)}h{@width.to_fixed(1)}"/>
-      <text class="level-number" x="-6" y={level(trays) + 3.5}>{trays}</text>
+      <text class="level-number" x={@width + 5.0} y={level(trays) + 3.5}>"{trays} trays"</text>
     }
     <path class="lengths tint-window" d={@steps}/>
     if night.settings.room_in_use() is some(room) {
       <path class="limit" d="M0 {level(room).to_fixed(1)}h{@width.to_fixed(1)}"/>
       <text class="limit-name" x="3" y={level(room) - 3.5}>"room for {room}"</text>
     }
-    <text class="queue-reading" x={@width} y={level(most_trays) + 12.0}>
+    <text class="queue-reading" x={@width - 4.0} y={level(most_trays) + 12.0}>
       "Queue: "
       <tspan>{@count}</tspan>
       " now, "

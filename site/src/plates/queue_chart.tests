@@ -83,3 +83,17 @@ test "in a real browser, the queue is under the rows, on their hours and under t
   last_wait = tab.bounding_box(css(".ribbon[data-tray='24'] .tint-window"))
   expect (queue.x + queue.width - last_wait.x - last_wait.width).abs() < 1.0
 }
+
+test "the chart is set apart from the rows, and its numbers say that they count trays" {
+  set_time_limit(120s)
+  (tab, _) = open_night(limited_night)
+  expect text_of(tab, ".level-number") == "0 trays | 10 trays | 20 trays"
+  for width in [320, 1366] {
+    tab.resize(width, 768)
+    (chart, ground) = (tab.bounding_box(css(".chart")), tab.bounding_box(css(".ground")))
+    last_row = tab.bounding_box(css(".ribbon[data-tray='24'] .backing"))
+    expect ground.y > last_row.y + 2.0 * last_row.height
+    numbers = tab.bounding_boxes(css(".level-number"))
+    expect numbers.count(one => encloses(chart, one) and one.x > ground.x + ground.width) == 3
+  }
+}
