@@ -23,10 +23,12 @@
 
 .choice { display: flex; gap: .3rem; align-items: center }
 .choice > :first-child { flex: 0 0 2.3rem; font-size: 1rem; font-weight: 400 }
-.choice button { flex: 1 1 auto; padding-inline: .3rem }
 .choice input { flex: 0 0 4rem; width: 4rem; text-align: center }
 .refusal { margin: 0; color: var(--madder); font-style: italic; line-height: 1.2 }
 .shelf { display: none }
+
+/* The three orders only just fit, so in a wider font their labels have to wrap. */
+.choice button { flex: 1 1 auto; padding-inline: .2rem; line-height: 1.05; white-space: normal }
 
 @media (width <= 760px) {
   .controls { grid-template-rows: none; order: 1; border: 0 }

@@ -1,6 +1,7 @@
 import test_tabs { BoundingBox, BrowserTab, css }
 import ./helpers {
-  encloses, missing, open_each_sample_night, open_ready_first, open_steady_night, text_of, whole_loaf,
+  encloses, missing, open_each_sample_night, open_ready_first, open_steady_night, text_of,
+  whole_loaf,
 }
 import ./rules/night { Night }
 import ./words { average_wait }
@@ -97,9 +98,9 @@ test "ready first follows the chill, and a new seed keeps it" {
 test "the three orders fit side by side, in the narrowest margins and on a phone" {
   set_time_limit(120s)
   tab = open_ready_first()
-  for width in [320, 761, 1101, 1366] {
+  for width in [300, 320, 761, 1101, 1366] {
     tab.resize(width, 768)
-    expect not tab.overflows_horizontally(css("[aria-label='Which tray is taken']"))
+    expect not tab.overflows_horizontally(css(".controls"))
     expect not tab.overflows_horizontally(css("html"))
   }
 }
