@@ -21,6 +21,12 @@ pub fn Stay.spell(self) -> Spell? {
   Spell { minutes: @minutes(), warmth: try @warmth }
 }
 
+// The gas that the dough has made during this stay, by some minute.
+pub spec fn Stay.gas_by(self, minute: Minute) -> Int {
+  warmth = @warmth else return 0
+  if minute < @from { 0 } else { Spell { minutes: min(@until, minute) - @from, warmth }.gas() }
+}
+
 pub type Journey {
   pub readonly tray: Tray,
   pub readonly stays: List<Stay>,
@@ -111,6 +117,7 @@ pub fn Journey.longest_stay(self) -> Stay {
 // The dough as it stands at some minute, which is the loaf that it would make if baked at once.
 pub fn Journey.dough_at(self, minute: Minute) -> Loaf {
   claim never panics
+  claim result.gas == @stays.sum(stay => stay.gas_by(minute))
 
   so_far = @stays.filter(stay => stay.from <= minute)
   bake(so_far.filter_map(stay => Stay { ..stay, until: min(stay.until, minute) }.spell()))

@@ -304,6 +304,8 @@ pub fn Night.is_holding_off(self, minute: Int) -> Bool {
 
 // The minute at which a tray became ready, unless it left the window sooner or was never there.
 pub fn Night.ready_at(self, journey: Journey) -> Minute? {
+  claim never panics
+
   ready_after = route(@settings).ready_after(@settings.night_air())
   if @settings.lane != :dug_up or journey.tray.wait() < ready_after { return none }
   journey.tray.batch.queued + ready_after

@@ -58,6 +58,9 @@ pub spec fn Route.is_short(self) -> Bool {
 // The wait that makes a tray ready. Every tray comes to the queue the same way, so it's the same
 // for all of them.
 pub fn Route.ready_after(self, night_air: Celsius) -> Int {
+  proved require @approach.place is :hoist | :rack | :passage and @queue is :window | :doorstep
+  claim never panics
+
   on_the_way = @approach.place.warmth(night_air) else panic("no dough comes to the queue")
   in_the_queue = @queue.warmth(night_air) else panic("no dough waits in the queue")
   bake([Spell { minutes: @approach.minutes, warmth: on_the_way }]).minutes_until_ready(in_the_queue)
