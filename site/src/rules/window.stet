@@ -205,8 +205,6 @@ proof fn room_taken_is_what_came_less_what_went(night: Night, minute: Minute) {
       journey => journey.tray.batch.queued <= minute,
       journey => journey.tray.batch.mixed <= minute,
     )
-    prove night.journeys.count(journey => journey.tray.batch.queued <= minute)
-      == night.journeys.map(journey => journey.tray.batch).count(batch => batch.queued <= minute)
     prove night.journeys.count(journey => journey.tray.batch.mixed <= minute)
       == night.journeys.map(journey => journey.tray.batch).count(batch => batch.mixed <= minute)
     batches = night.journeys.map(journey => journey.tray.batch)
