@@ -1,7 +1,7 @@
 // What ready first does. The bakers go by how long a tray has waited, but each rule here is stated
 // of how far its own dough has risen.
 import ./dough { Celsius, Spell }
-import ./journey { Journey, Stay }
+import ./journey { Journey }
 import ./night { Night, timetable_for }
 import ./places { route }
 import ./queue { Minute }
@@ -28,6 +28,7 @@ pub proof fn no_turn_passes_over_a_ready_tray(night: Night, turn: Int, later: In
 
   the_wait_tells_the_rise(night, taken, minute)
   the_wait_tells_the_rise(night, left, minute)
+  if night.settings.lane == :dug_up { turns_go_by_the_wait(night, turn, later) }
 }
 
 pub proof fn with_none_ready_a_turn_takes_the_oldest(night: Night, turn: Int, later: Int) {
@@ -38,12 +39,10 @@ pub proof fn with_none_ready_a_turn_takes_the_oldest(night: Night, turn: Int, la
     or taken.tray.batch.queued < night.journeys[later].tray.batch.queued
 
   the_wait_tells_the_rise(night, taken, taken.tray.turn.taken)
-  (first, second) = (taken.tray, night.journeys[later].tray)
   if night.settings.lane == :dug_up {
-    a_batch_is_the_timetables(night, taken)
-    a_batch_is_the_timetables(night, night.journeys[later])
-    prove is_ready(taken, first.turn.taken) or first.batch.number < second.batch.number
+    turns_go_by_the_wait(night, turn, later)
   } else {
+    (first, second) = (taken.tray, night.journeys[later].tray)
     prove first.wait() == 0 and second.wait() == 0 and first.turn.taken < second.turn.taken
   }
 }
@@ -64,6 +63,30 @@ pub proof fn the_order_never_delays_the_last_loaf(first: Night, second: Night) {
   claim first.last_baked() == second.last_baked()
 }
 
+proof fn turns_go_by_the_wait(night: Night, turn: Int, later: Int) {
+  require night.settings.order == :ready_first and night.settings.lane == :dug_up
+  require 0 <= turn < later < night.journeys.size
+
+  spec taken = night.journeys[turn].tray
+  spec left = night.journeys[later].tray.batch
+  spec ready_after = route(night.settings).ready_after(night.settings.night_air())
+  claim taken.batch.queued != left.queued
+  claim if taken.batch.queued > left.queued { taken.wait() >= ready_after }
+  claim if taken.batch.queued < left.queued { taken.turn.taken - left.queued < ready_after }
+
+  prove taken.batch.number != left.number
+  trays_come_in_the_order_of_their_numbers(night, night.journeys[turn], night.journeys[later])
+  trays_come_in_the_order_of_their_numbers(night, night.journeys[later], night.journeys[turn])
+}
+
+proof fn trays_come_in_the_order_of_their_numbers(night: Night, one: Journey, other: Journey) {
+  require night.journeys.has(one) and night.journeys.has(other) and night.settings.lane == :dug_up
+  claim if one.number() < other.number() { one.tray.batch.queued < other.tray.batch.queued }
+
+  the_hoist_takes_three_minutes(night, one)
+  the_hoist_takes_three_minutes(night, other)
+}
+
 proof fn the_wait_tells_the_rise(night: Night, journey: Journey, minute: Minute) {
   require night.journeys.has(journey)
 
@@ -77,14 +100,14 @@ proof fn the_wait_tells_the_rise(night: Night, journey: Journey, minute: Minute)
   prove is_by_the_window(journey, minute)
     == (night.settings.lane == :dug_up and queued <= minute <= journey.tray.turn.taken)
   if is_by_the_window(journey, minute) {
-    a_batch_is_the_timetables(night, journey)
+    the_hoist_takes_three_minutes(night, journey)
     warmth = (22 + night.settings.night_air()) / 2
     dough_by_the_window(journey, minute, warmth)
     the_least_wait_that_makes_dough_ready(night.settings, minute - queued)
   }
 }
 
-proof fn a_batch_is_the_timetables(night: Night, journey: Journey) {
+proof fn the_hoist_takes_three_minutes(night: Night, journey: Journey) {
   require night.journeys.has(journey) and night.settings.lane == :dug_up
   claim journey.tray.batch.queued == journey.tray.batch.mixed + 3
 
