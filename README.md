@@ -46,7 +46,7 @@ A seed runs from 1 to 999, and takes effect as it's typed. Anything else is refu
 
 The proofs are for every setting and seed. They stop at the numbers that the views are given, so whatever is on the screen is only tested.
 
-Two kinds of test come up often below. *The model,* in rules/night.tests, plays a night minute by minute on any of the three lanes and under any limit, and takes only the seed's hesitations from the real rules. *The sample nights,* in helpers.tests, are seven that have every lane, both orders, a limit that's in use and one that isn't. They're set up by the page's controls and then read back.
+Two kinds of test come up often below. *The model,* in rules/night.tests, plays a night minute by minute on any of the three lanes, in any order and under any limit, and takes only the seed's hesitations from the real rules. *The sample nights,* in helpers.tests, are eight that have every lane, every order, a limit that's in use and one that isn't. They're set up by the page's controls and then read back.
 
 ### Every tray is always somewhere
 
@@ -71,17 +71,22 @@ Two kinds of test come up often below. *The model,* in rules/night.tests, plays 
 ### The mixer holds off just when there's no room
 
 - **Proved:** The hoist and the window together never have more trays than the limit, and a batch is begun only when they have fewer. The mixer holds off only when they have just that many, so never on an open lane or with no limit. While any tray is still in the stack, the mixer is either mixing or holding off.
-- **Only tested:** With no limit, 396 nights have the same times, places and loaves as before there was a slider for it. They have every pace, number of hands, lane and order. Each tray's minutes of holding, and their total, are the model's. The sign, the idle baker, the marks on Plate II and the card show them. A new seed keeps the limit, and the captions' tables follow it.
+- **Only tested:** With no limit, 396 nights have the same times, places and loaves as before there was a slider for it. They have every pace, number of hands and lane, with oldest first and newest first. Each tray's minutes of holding, and their total, are the model's. The sign, the idle baker, the marks on Plate II and the card show them. A new seed keeps the limit, and the captions' tables follow it.
 
 ### The queue's length doesn't depend on the order
 
-- **Proved:** The queue's length at any minute is the number of trays by the window. Under any limit or none, it's the same for both orders, and the lengths at each minute of the night add up to its total wait. The fullest is one of those lengths, with none greater.
-- **Only tested:** On the sample nights, the chart has that height at every minute. It gives the right count and fullest, to a screen reader too, and draws a limit at its height. Its scale holds the briskest mixer and the slowest plank, with every seed.
+- **Proved:** The queue's length at any minute is the number of trays by the window. Under any limit or none, it's the same for all three orders, and the lengths at each minute of the night add up to its total wait. The fullest is one of those lengths, with none greater.
+- **Only tested:** On the sample nights, the chart has that height at every minute. It gives the right count and fullest, to a screen reader too, and draws a limit at its height. It stands clear of the rows, and its numbers are on its right and say "trays". Its scale holds the briskest mixer and the slowest plank, with every seed.
 
 ### Newest first leaves the average wait unchanged, and breeds monsters
 
-- **Proved:** Each turn takes the oldest or the newest tray in the queue, whichever the night's settings say. A tray's wait is the time that it spends there, and both orders have the same total.
+- **Proved:** With oldest first, each turn takes the oldest tray in the queue, and with newest first the newest. A tray's wait is the time that it spends there, and all three orders have the same total.
 - **Only tested:** On the caption's night, each of the 999 seeds has no monster with oldest first, and at least three with newest first. On other nights it may make fewer, but never shortens the longest wait. The average is worked out from the total and shown correctly.
+
+### Ready first never passes over a ready tray
+
+- **Proved:** With "Ready first", if a turn leaves a ready tray by the window, the one that it takes is ready too, and came later. If the tray that it takes isn't ready, it's the oldest that's left. Here "ready" is judged by the tray's own dough having risen to 50%. The minute for a tray's tick is the first at which it's ready, it stays ready until it's taken, and a tray that's never ready has no such minute. The last loaf comes out at the same time under every order. No caption's night has this order, and nor has any night that the key goes to for a species.
+- **Only tested:** With the other two orders, 828 nights have the same times, places and loaves as before there was a third. They're the 396 above, and 432 that have every limit. Plate II draws each tick at its minute, and has no tick and no entry in the legend under the other orders. The tables on captions 5 and 7 follow the order, caption 4's doesn't, and a new seed keeps it.
 
 ### A remark is true of the two nights in its table
 
@@ -95,17 +100,17 @@ Two kinds of test come up often below. *The model,* in rules/night.tests, plays 
 
 ### The guide can be read and followed
 
-- **Only tested:** What each caption says of its night is true with every seed. Each species' name fits under its loaf, at five widths. No ring's label is where an aside can be, on both open lanes and on three nights with the slowest queue, one of which has a limit and its sign. At 1366 by 768, the three plates and every control are on the first screen under every caption, and a phone has all four sliders in reach together. No time of night is split over two lines, at 61 widths. A seed's refusal stays and goes when it should. Tab keeps every control in sight in four sizes of window, and Enter and Escape never lose the focus. The one exception is that a touched loaf may be behind its own card.
+- **Only tested:** What each caption says of its night is true with every seed. Each species' name fits under its loaf, at five widths. No ring's label is where an aside can be, on both open lanes and on three nights with the slowest queue, one of which has a limit and its sign. At 1366 by 768, the three plates and every control are on the first screen under every caption, with "Ready first" too, and a phone has all four sliders in reach together. No time of night is split over two lines, at 61 widths. A seed's refusal stays and goes when it should. Tab keeps every control in sight in four sizes of window, and Enter and Escape never lose the focus. The one exception is that a touched loaf may be behind its own card.
 
 ### Panics
 
-It's proved that working out a night never panics. Nor does asking for its length, its longest wait, its queue's lengths or its remark, or where a tray is at any minute of the day, how far it has risen or where it lingered. The views and most of the drawing code are only checked at run time, and one test tries them with random steps.
+It's proved that working out a night never panics. Nor does asking for its length, its longest wait, its queue's lengths or its remark, or where a tray is at any minute of the day, how far it has risen, when it became ready or where it lingered. The views and most of the drawing code are only checked at run time, and one test tries them with random steps.
 
 ## Where things are
 
 Everything is in site/src.
 
-- rules/ works out a night, and has most of the proofs. Those about the limit and the queue's length are in window.stet.
+- rules/ works out a night, and has most of the proofs. Those about the limit and the queue's length are in window.stet, and those about ready first in readiness.stet.
 - drawing/ turns loaves and journeys into coordinates, and has the proofs about tracks.
 - state/ has what the reader can change: the settings, the clock, the loaf that's touched and the open caption.
 - plates/ has the three plates and the queue's chart, and scene/ has the parts of Plate I.
