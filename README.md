@@ -13,7 +13,7 @@ It's written in Stet, whose pages are experimental. It has only been tried in Ch
 
 ## An open question
 
-**Should the bakers wait when no tray is ready?** The ticket for "Ready first" doesn't say, and none of its cases has such a turn, though caption 2's frost has four. Here they don't wait, and take the oldest tray. An idle plank would break the rules below that the order changes neither the queue's length nor the average wait.
+**Should the bakers wait when no tray is ready?** The ticket for "Ready first" doesn't say, and none of its cases has such a turn, though caption 2's frost has four with seed 1. Here they don't wait, and take the oldest tray. An idle plank would break the rules below that the order changes neither the queue's length nor the average wait.
 
 ## How a night goes
 
