@@ -44,59 +44,65 @@ A seed runs from 1 to 999, and takes effect as it's typed. Anything else is refu
 
 ## The rules that it keeps
 
-The proofs are for every setting and seed. They stop at the numbers that the views are given, so whatever is on the screen is only tested.
+The proofs are for every setting and seed. They cover how a night is worked out, and not how it's drawn or worded, so whatever is on the screen is only tested.
+
+A *stay* is the time that a tray spends in one place. The *crossing* is the plank, or the lane once it's open, and a *turn* is one trip over it. A loaf's *gas* makes it rise, and its *chill* is the cold that its dough has met.
 
 Two kinds of test come up often below. *The model,* in rules/night.tests, plays a night minute by minute on any of the three lanes, in any order and under any limit, and takes only the seed's hesitations from the real rules. *The sample nights,* in helpers.tests, are eight that have every lane, every order, a limit that's in use and one that isn't. They're set up by the page's controls and then read back.
 
 ### Every tray is always somewhere
 
-- **Proved:** A night has each of its 24 trays once. Each is in just one place at every minute, and goes through its lane's places in order. The mixer and the crossing never hold two at once. On Plate I, each track begins and ends within the bounds that were measured for its place, and each tray has a pigeonhole of its own, by the window and on the shelf.
+- **Proved:** A night has each of its 24 trays once. Each is in just one place at every minute, and goes through its lane's places in order. The mixer and the crossing never hold two at once. The points where a tray enters and leaves a place on Plate I are inside that place, as measured by hand from the engraving. Each tray has a pigeonhole of its own, by the window and on the shelf.
 - **Only tested:** Each stay lasts as long as the model says. A tray keeps to the plate as it moves, never jumps, and has its own place in the oven. Plate I draws every tray where it is, at each hour of the sample nights. It spends the start of each stay being lifted there, and the last minute of a rest coming down to the door. Its dough is raw until it's in the oven. Neither a tray nor its dotted line passes through a ceiling, a wall or the oven's brickwork. In Chromium, one tray of each sample night is followed through the engraving's own places, hatches and ledges, and each loaf ends up inside its pigeonhole.
 
 ### All three plates show the same night
 
-- **Proved:** The list that the plates are drawn from has the whole night, from tray 1 to tray 24. The night lasts until every loaf is on the shelf, and its longest wait is some tray's, with none longer.
+- **Proved:** The plates are drawn from a list that has all 24 trays, in order. The night lasts until every loaf is on the shelf, and the longest wait is found correctly.
 - **Only tested:** The page works out one night from its controls, and gives it to every plate. On the sample nights, each tray's row on Plate II has its own hold, stays and hesitations, and its loaf is the same on all three plates and on the phone's strip. The plates agree on the time, and on the tray that's touched, even one that crosses out of turn. The counts of each family and species are right.
 
 ### A loaf follows only from time and warmth
 
-- **Proved:** Each stay has its place's warmth on that night. A loaf's gas and chill are the sums of its own stays', with every minute counted, and its rise is in proportion to its gas. Where it lingered is the longest stay of its raw dough. A longer stay makes more gas, and a warmer one no less. Only time below 14 °C chills dough, and a longer or colder stay chills it no less. A loaf's family follows from its rise, and it's one of the three winter species just when it has met enough chill and is neither a doorstop nor a monster.
+- **Proved:** Dough is as warm as the place that it's in. A loaf's gas and chill are added up over every minute of its own stays, and its rise is in proportion to its gas. The place where it lingered is the one where its raw dough stayed longest. A longer stay makes more gas, and a warmer one no less. Only time below 14 °C chills dough, and a longer or colder stay chills it no less. Its rise alone decides a loaf's family: hurried, good, overblown or monstrous. Enough chill, and nothing else, makes it a Shiverer, a Nightjar or a Bittern, unless it's a Doorstop or a monster.
 - **Only tested:** The amounts of gas and chill are the model's at every minute. The species within a family are told apart rightly. Shape, crumb, seam and crust change with the dough as they should, and each loaf of the sample nights is drawn with its own.
 
 ### A seed repeats its hesitations
 
-- **Proved:** Two nights with the same seed have the same hesitation over each batch and at each turn, however their other settings differ. The night of a caption, or of a species in the key, has the seed that it's given. "Another night" always changes the seed, and nothing else. The compiler also checks that the page uses chance only to draw a new seed.
+- **Proved:** Two nights with the same seed have the same hesitation over each batch and at each turn, however their other settings differ. The nights that the captions and "Find one" set up keep the seed that they're given. "Another night" always changes the seed, and nothing else. The compiler also checks that the page uses chance only to draw a new seed.
 - **Only tested:** Different seeds hesitate differently. The plates show the seed that's in the field, the page keeps it, and Plates I and II show its hesitations at the right minutes, on every lane.
 
 ### The mixer holds off just when there's no room
 
-- **Proved:** The hoist and the window together never have more trays than the limit, and a batch is begun only when they have fewer. The mixer holds off only when they have just that many, so never on an open lane or with no limit. While any tray is still in the stack, the mixer is either mixing or holding off.
+- **Proved:** The hoist and the window together never have more trays than the limit, and a batch is begun only when they have fewer. The mixer holds off only when they're full, so never on an open lane or with no limit. While any tray is still in the stack, the mixer is either mixing or holding off.
 - **Only tested:** With no limit, 396 nights have the same times, places and loaves as before there was a slider for it. They have every pace, number of hands and lane, with oldest first and newest first. Each tray's minutes of holding, and their total, are the model's. The sign, the idle baker, the marks on Plate II and the card show them. A new seed keeps the limit, and the captions' tables follow it.
 
 ### The queue's length doesn't depend on the order
 
-- **Proved:** The queue's length at any minute is the number of trays by the window. Under any limit or none, it's the same for all three orders, and the lengths at each minute of the night add up to its total wait. The fullest is one of those lengths, with none greater.
+- **Proved:** The queue's length at any minute is the number of trays by the window. Under any limit or none, it's the same for all three orders. Added up over every minute of the night, it equals the total wait. The queue's length at its fullest is found correctly.
 - **Only tested:** On the sample nights, the chart has that height at every minute. It gives the right count and fullest, to a screen reader too, and draws a limit at its height. It stands clear of the rows, and its numbers are on its right and say "trays". Its scale holds the briskest mixer and the slowest plank, with every seed.
 
 ### Newest first leaves the average wait unchanged, and breeds monsters
 
 - **Proved:** With oldest first, each turn takes the oldest tray in the queue, and with newest first the newest. A tray's wait is the time that it spends there, and all three orders have the same total.
-- **Only tested:** On the caption's night, each of the 999 seeds has no monster with oldest first, and at least three with newest first. On other nights it may make fewer, but never shortens the longest wait. The average is worked out from the total and shown correctly.
+- **Only tested:** On caption 4's night, each of the 999 seeds has no monster with oldest first, and at least three with newest first. On other nights newest first may make fewer monsters, but never shortens the longest wait. The average is worked out from the total and shown correctly.
 
 ### Ready first never passes over a ready tray
 
-- **Proved:** With "Ready first", if a turn leaves a ready tray by the window, the one that it takes is ready too, and came later. If the tray that it takes isn't ready, it's the oldest that's left. Here "ready" is judged by the tray's own dough having risen to 50%. The minute for a tray's tick is the first at which it's ready, it stays ready until it's taken, and a tray that's never ready has no such minute. The last loaf comes out at the same time under every order. No caption's night has this order, and nor has any night that the key goes to for a species.
+- **Proved:** With "Ready first", if a turn leaves a ready tray by the window, the one that it takes is ready too, and came later. With no tray ready, a turn takes the oldest. Here "ready" means that the tray is by the window and its own dough has risen to 50%. A tray's tick is at the first minute when it's ready, and it then stays ready until it's taken. A tray that's never ready has no tick. The last loaf comes out at the same time under every order. No night that a caption or "Find one" sets up has this order.
 - **Only tested:** With the other two orders, 828 nights have the same times, places and loaves as before there was a third. They're the 396 above, and 432 that have every limit. Plate II draws each tick at its minute, and has no tick and no entry in the legend under the other orders. The tables on captions 5 and 7 follow the order, caption 4's doesn't, and a new seed keeps it.
 
-### A remark is true of the two nights in its table
+### Caption 4's remark is true of the two nights in its table
 
-- **Proved:** There's a remark just when newest first has no more monsters than oldest first. It says that nothing queues just when the lane is open, and then no tray waits under either order. It says that one tray leaves no order to choose just when the lane is up with room for 1, and then every tray has the same journey under both. If it says that no tray rises far enough, none reaches a monster's 170% under either order. If it says that the queue bred a monster already, just one tray reaches that under oldest first, and if it says monsters, two or more do. The longest waits that it gives are those of the two nights.
-- **Only tested:** On those last two kinds of night, under every limit, newest first spares some tray that would have been a monster, and lengthens the longest wait. Each remark has the right words, shows only on caption 4, and moves no slider as it comes and goes, in five sizes of window.
+- **Proved:** There's a remark exactly when newest first has no more monsters than oldest first, and any longest waits that it gives are right. So is its reason:
+  - *Nothing queues* is the reason exactly when the lane is open. No tray then waits, under either order.
+  - *Room for only one tray* is the reason exactly when the lane is dug up with room for 1. Every tray then has the same journey under both orders.
+  - *The trays don't rise far enough* means that none reaches a monster's 170%, under either order.
+  - *This queue bred a monster already* means that oldest first has just one, and *monsters* that it has two or more.
+- **Only tested:** Where the queue bred one or more monsters already, under every limit, newest first spares one of those trays and lengthens the longest wait. Each remark has the right words, shows only on caption 4, and moves no slider as it comes and goes, in five sizes of window.
 
 ### Reopening the lane ruins the bread
 
-- **Proved:** Every loaf is then a Lesser Doorstop. With an hour's rest, every one is a Neat Cottager.
-- **Only tested:** With every seed, the same sliders gave at least eight good loaves while the lane was up. The page shows the difference. All but one of the bakers idle, clear of each other and of every tray's way and labels, and the slider counts them.
+- **Proved:** With the lane reopened, every loaf is a Lesser Doorstop. With an hour's rest on the rack, every one is a Neat Cottager.
+- **Only tested:** With the sliders where caption 5 sets them, every seed gives at least eight good loaves while the lane is up, and the page shows the difference. With other settings there may be no good bread to ruin. On an open lane, all but one of the bakers idle, clear of each other and of every tray's way and labels, and the slider counts them.
 
 ### The guide can be read and followed
 
@@ -104,7 +110,7 @@ Two kinds of test come up often below. *The model,* in rules/night.tests, plays 
 
 ### Panics
 
-It's proved that working out a night never panics. Nor does asking for its length, its longest wait, its queue's lengths or its remark, or where a tray is at any minute of the day, how far it has risen, when it became ready or where it lingered. The views and most of the drawing code are only checked at run time, and one test tries them with random steps.
+It's proved that working out a night never panics. Nor does asking for its length, its longest wait, its queue's lengths or its remark, or where a tray is at any minute of the day, how far it has risen, when it became ready or where it lingered. The controls and most of the drawing aren't proved, and one test tries them with random steps.
 
 ## Where things are
 
