@@ -2,6 +2,15 @@
 """One build, unedited, works at the top of a site and in any folder."""
 from browser import expect, finish, new_tab, serving
 
+# Whatever the page fetches or links to outside its folder. The browser asks for the icon itself.
+STRAYS = """address => {
+  const fetched = performance.getEntriesByType("resource").map(entry => entry.name)
+  const named = [...document.querySelectorAll("[src], [href]")]
+    .map(element => element.getAttribute("src") ?? element.getAttribute("href"))
+  return [...new Set([...fetched, ...named].map(name => new URL(name, location).href))]
+    .filter(name => !name.startsWith(address) && !name.endsWith("/favicon.ico"))
+}"""
+
 with new_tab() as tab:
     for folder, page in [
         ("/", ""),
@@ -10,7 +19,10 @@ with new_tab() as tab:
         ("/year%209/waiting.v2/", "index.html?from=lesson#top"),
     ]:
         with serving(folder) as address:
-            if not tab.visit(address + page):
+            is_drawn = tab.visit(address + page)
+            for stray in tab.run(STRAYS, address):
+                expect(False, f"in {folder}, the page uses {stray}")
+            if not is_drawn:
                 expect(False, f"{folder}{page} is blank")
                 continue
 
