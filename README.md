@@ -4,12 +4,14 @@ The lane is dug up, so the bakers pass their dough between upstairs windows, and
 
 Follow the seven captions, or move the sliders and see what comes out. Touch a loaf to see where it lingered, and press Escape to put it back. The key at the foot of the page will find you any of the eleven species.
 
-It's written in Stet, whose pages are experimental. It has only been tried in Chromium. Running it needs Node 22.15 or later, and some of its tests need Chromium.
+It's written in Stet, whose pages are experimental. It has only been tried in Chromium. Running it needs Node 22.15 or later, some of its tests need Chromium, and the scripts in test/ need Python 3.10 too.
 
-    stet run --watch    # serves the page
-    stet test           # runs the tests
-    stet prove          # proves the claims
-    stet release        # writes the site to site/dist
+    stet run --watch       # serves the page
+    stet test --scripts    # runs the tests, and the scripts in test/
+    stet prove             # proves the claims
+    stet release           # writes the site to site/dist
+
+The same release works at the top of a site or in any folder of it.
 
 ## An open question
 
@@ -114,7 +116,7 @@ It's proved that working out a night never panics. Nor does asking for its lengt
 
 ## Where things are
 
-Everything is in site/src.
+The page and its tests are in site/src. The scripts in test/ open the built site in Chromium, to try what a page test can't set.
 
 - rules/ works out a night, and has most of the proofs. Those about the limit and the queue's length are in window.stet, and those about ready first in readiness.stet.
 - drawing/ turns loaves and journeys into coordinates, and has the proofs about tracks.

@@ -1,3 +1,4 @@
+import site
 import ./plates/journeys { JourneysPlate }
 import ./plates/lane { LanePlate }
 import ./plates/loaves { LoavesPlate }
@@ -6,6 +7,9 @@ import ./controls { Controls }
 import ./species_key { SpeciesKey }
 import ./state/bakery
 import ./state/specimen
+
+// The same release works at the top of a site and in any folder.
+const config = site.Config { base: "./" }
 
 // Chance can choose a seed, and nothing else.
 claim never uses Random except [bakery.draw_seed]
