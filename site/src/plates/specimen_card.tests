@@ -1,6 +1,6 @@
-import test_tabs { css }
+import test_tabs { BoundingBox, BrowserTab, css, open_tab }
 import ../helpers {
-  attribute_of, limited_night, open_night, open_ready_first, open_steady_night, text_of,
+  attribute_of, encloses, limited_night, open_night, open_ready_first, open_steady_night, text_of,
 }
 
 with test_tabs
@@ -157,4 +157,41 @@ test "every time of night on the page keeps to one line, at any width" {
     line = tab.bounding_box(css(".outcome b")).height
     expect tab.bounding_boxes(css(times)).all(time => time.height < 1.8 * line)
   }
+}
+
+// Whether each match is wholly in the window, and clear of everything that `covers` matches.
+fn in_sight(tab: BrowserTab, window: BoundingBox, selector: Str, covers: Str) -> List<Bool> {
+  hidden = tab.bounding_boxes(css(covers))
+  tab.bounding_boxes(css(selector))
+    .map(box => encloses(window, box) and not hidden.any(cover => cover.overlaps(box)))
+}
+
+test "on a phone held sideways, a card shows its name at once, and scrolling reaches every loaf" {
+  set_time_limit(180s)
+  (width, height) = each((667, 331), (740, 300), (568, 320))
+  window = BoundingBox { x: 0.0, y: 0.0, width: F64(width), height: F64(height) }
+  tab = open_tab("/")
+  tab.click("Pause")
+  tab.resize(width, height)
+  tab.tap(css("#loaf-9"))
+  expect text_of(tab, ".specimen h3, .outcome b") == "9. Portly Puffin | 156%"
+  expect in_sight(tab, window, ".specimen :is(h3, .close)", ".sliders") == [true, true]
+
+  // The wheel is turned over the docked strip, since that's always in the window.
+  var seen = Set<Int>(), is_last_line_seen = false
+  plate = tab.bounding_box(css("#plate-III"))
+  tab.scroll_by(css(".shelf"), 0.0, plate.y)
+  for _ in 0..(plate.height / 30.0).to_int_clamped(0, 100) {
+    for i, is_seen in in_sight(tab, window, ".figure", ".sliders, .remarks") {
+      if is_seen { seen.add(i) }
+    }
+
+    if in_sight(tab, window, ".outcome", ".sliders")[0] { is_last_line_seen = true }
+    tab.scroll_by(css(".shelf"), 0.0, 30.0)
+  }
+
+  expect seen.size == 24 and is_last_line_seen
+  tab.tap(css("#loaf-24"))
+  expect text_of(tab, ".specimen h3") == "24. Great Collapsed Bloomer"
+  expect in_sight(tab, window, ".specimen :is(h3, .close)", ".sliders") == [true, true]
 }
