@@ -1,7 +1,7 @@
 """Opens the built site in Chromium, for the scripts beside this file.
 
-They try what a page test can't set: the folder that the site is served from, and the browser's own
-settings.
+They try what a page test can't: the folder that the site is served from, the browser's own
+settings, and what's on top at a point of the window.
 """
 import contextlib
 import http.server
@@ -96,6 +96,11 @@ class Tab:
 
     def texts(self, selector):
         return self.run("s => [...document.querySelectorAll(s)].map(e => e.textContent)", selector)
+
+    def click_at(self, x, y):
+        for kind in ["mousePressed", "mouseReleased"]:
+            self.call("Input.dispatchMouseEvent", type=kind, x=x, y=y, button="left", clickCount=1)
+        self.settle()
 
     def slide(self, label, value):
         self.run("""(label, value) => {
