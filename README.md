@@ -37,6 +37,8 @@ The brief doesn't say whose the hesitations are. Here each belongs to a turn at 
 
 Newest first doesn't breed monsters on every night. When caption 4's table gives it no more than oldest first, a remark under the table gives the first reason that fits: the lane is open, there's room for only one tray, neither order has a monster, or the queue bred one or more monsters already. The last two give the longest wait under each order.
 
+Touching a loaf, or finding one, scrolls just far enough to show its card's name and ×. In a wide window the card stands beside the loaves, and in a narrow one it floats over them. If that window is also short, the card opens under its own loaf's row, and covers nothing.
+
 A seed runs from 1 to 999, and takes effect as it's typed. Anything else is refused, and leaves the seed that there was before the typing. The refusal stays while that text is in the field, and then until the caption or the night next changes.
 
 ## Limits

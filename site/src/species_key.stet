@@ -1,6 +1,7 @@
 // The key at the back of the guide, which has every species whether or not it's about.
 import ./field_notes { field_note }
 import ./plates/loaf { PerchedLoaf }
+import ./plates/loaves { show_card }
 import ./rules/species { Species }
 import ./sightings { habitat, marks, type_specimen }
 import ./state/bakery
@@ -49,4 +50,5 @@ fn find(species: Species) {
   Window.scroll_into_view("plate-I")
   Window.scroll_into_view("plate-III")
   Window.focus("loaf-{found.number()}")
+  show_card(found.number())
 }

@@ -1,5 +1,5 @@
-import test_tabs { css }
-import ./helpers { open_ready_first, open_steady_night, text_of }
+import test_tabs { BoundingBox, css }
+import ./helpers { encloses, open_ready_first, open_steady_night, text_of }
 
 with test_tabs
 
@@ -44,4 +44,20 @@ test "ready first is kept for a species that's about, and left behind for one th
   tab.click("Find a Lesser Doorstop")
   expect text_of(tab, ".choice [aria-pressed=true]") == "Oldest first | Reopened"
   expect tab.count(css(".ready")) == 0
+}
+
+test "on a phone held sideways, a loaf that's found shows its card's name" {
+  set_time_limit(120s)
+  tab = open_steady_night()
+  tab.resize(740, 300)
+  tab.click("Find a Sour Bittern")
+  above_the_sliders = BoundingBox {
+    x: 0.0,
+    y: 0.0,
+    width: 740.0,
+    height: tab.bounding_box(css(".sliders")).y,
+  }
+
+  parts = tab.bounding_boxes(css(".specimen :is(h3, .close)"))
+  expect parts.count(part => encloses(above_the_sliders, part)) == 2
 }

@@ -96,3 +96,11 @@
   /* The card steps aside while the keyboard is choosing another loaf. */
   .flock:has([aria-pressed="false"]:focus-visible) + .remarks { position: static }
 }
+
+/* A short window has no room for a card over the loaves, so it opens under its own loaf's row. */
+@media (width <= 1100px) and (height < 36em) {
+  .aviary { display: grid; grid-auto-flow: dense; grid-template-columns: repeat(4, minmax(0, 1fr)); gap: 0 }
+  .flock { display: contents }
+  .remarks { grid-column: 1 / -1 }
+  .remarks.open { position: static; border-bottom: 3px double var(--rule) }
+}

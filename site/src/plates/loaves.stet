@@ -13,10 +13,15 @@ pub view LoavesPlate(night: Night) {
     <div class="aviary">
       <ol class="flock">
         for journey in night.as_mixed() key journey.number() {
-          <li><Figure journey={journey}/></li>
+          <li style.order={journey.number()}><Figure journey={journey}/></li>
         }
       </ol>
-      <div class="remarks" class.open={specimen.number is not none} aria-live="polite">
+      <div
+        class="remarks"
+        class.open={specimen.number is not none}
+        style.order={specimen.number else night.journeys.size}
+        aria-live="polite"
+      >
         if specimen.journey is some(journey) {
           <SpecimenCard journey={journey} on.close={put_back(journey.number())}/>
         } else {
@@ -25,6 +30,18 @@ pub view LoavesPlate(night: Night) {
       </div>
     </div>
   </Plate>
+}
+
+// Scrolls only as far as it takes. If the window can't hold all three, the card's name comes first.
+pub fn show_card(number: Int) {
+  Window.scroll_into_view("loaf-{number}")
+  Window.scroll_into_view("card-close")
+  Window.scroll_into_view("card-name")
+}
+
+fn touch(journey: Journey) {
+  specimen.touch(journey)
+  if specimen.number is some(number) { show_card(number) }
 }
 
 fn put_back(number: Int) {
@@ -37,7 +54,7 @@ view Figure(journey: Journey) {
     id="loaf-{journey.number()}"
     class="figure plain"
     aria-pressed={journey.number() == specimen.number}
-    on.click={specimen.touch(journey)}
+    on.click={touch(journey)}
   >
     <PerchedLoaf loaf={journey.loaf}/>
     <span class="name">

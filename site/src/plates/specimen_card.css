@@ -14,6 +14,9 @@
 .portrait { justify-self: center; width: 7rem }
 h3 { margin: 0 0 .15rem; font-size: 1.1rem; font-weight: 600; line-height: 1.15 }
 
+/* Scrolling to the name brings the note under it too. */
+h3 { scroll-margin-block: .4rem 3rem }
+
 .stays {
   display: grid;
   gap: .2rem;

@@ -10,12 +10,12 @@ pub view SpecimenCard(journey: Journey, on.close) {
   live species = identify(journey.loaf)
 
   <article class="specimen" aria-label="Loaf {journey.number()}" on.keydown.escape={on.close()}>
-    <button class="close" aria-label="Put the loaf back" on.click={on.close()}>
+    <button id="card-close" class="close" aria-label="Put the loaf back" on.click={on.close()}>
       <Icon name={icons.x}/>
     </button>
     <div class="portrait"><PerchedLoaf loaf={journey.loaf}/></div>
     <header>
-      <h3>"{journey.number()}. {@species.title}"</h3>
+      <h3 id="card-name">"{journey.number()}. {@species.title}"</h3>
       <p class="note"><i>"{@species.latin}. "</i>{field_note(@species)}</p>
     </header>
     held = journey.tray.batch.held
