@@ -7,6 +7,7 @@ import contextlib
 import http.server
 import json
 import os
+import select
 import shutil
 import subprocess
 import sys
@@ -55,6 +56,8 @@ class Tab:
 
     def next_message(self):
         while b"\0" not in self.unread:
+            if not select.select([self.chromium.stdout], [], [], 120)[0]:
+                sys.exit("Chromium hasn't answered for two minutes")
             self.unread += self.chromium.stdout.read1() or sys.exit("Chromium has stopped")
         message, self.unread = self.unread.split(b"\0", 1)
         return json.loads(message)
@@ -118,6 +121,10 @@ def new_tab():
     program = os.environ.get("CHROME_PATH") or shutil.which("chromium") or "google-chrome"
     with tempfile.TemporaryDirectory(ignore_cleanup_errors=True) as profile:
         flags = ["--headless", "--remote-debugging-pipe", f"--user-data-dir={profile}"]
+
+        # Nobody is watching this tab, and it has to go on drawing all the same.
+        flags += ["--disable-gpu", "--disable-renderer-backgrounding", "--disable-hang-monitor"]
+        flags += ["--disable-backgrounding-occluded-windows", "--disable-background-timer-throttling"]
         if os.geteuid() == 0:
             flags.append("--no-sandbox")  # Chromium won't start as root with one.
 
