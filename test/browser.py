@@ -75,11 +75,12 @@ class Tab:
     def settle(self):
         self.run("() => new Promise(done => requestAnimationFrame(() => setTimeout(done)))")
 
-    def visit(self, address):
+    def visit(self, address, media={}):
         """Opens the page with its clock stopped, and says whether it has drawn anything."""
+        features = {"prefers-reduced-motion": "reduce", **media}
         self.call(
             "Emulation.setEmulatedMedia",
-            features=[{"name": "prefers-reduced-motion", "value": "reduce"}],
+            features=[{"name": name, "value": value} for name, value in features.items()],
         )
         self.call("Page.navigate", url=address)
         for _ in range(100):
@@ -103,6 +104,11 @@ class Tab:
     def click_at(self, x, y):
         for kind in ["mousePressed", "mouseReleased"]:
             self.call("Input.dispatchMouseEvent", type=kind, x=x, y=y, button="left", clickCount=1)
+        self.settle()
+
+    def click(self, selector, text=""):
+        self.run("""(selector, text) => [...document.querySelectorAll(selector)]
+          .find(element => element.textContent.startsWith(text)).click()""", selector, text)
         self.settle()
 
     def slide(self, label, value):

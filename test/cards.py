@@ -51,7 +51,7 @@ def try_window(tab, window):
 
     unseen = tab.run(OUT_OF_REACH)
     expect(unseen == [], f"{window}, scrolling misses {len(unseen)} things, such as {unseen[:1]}")
-    tab.run("() => document.querySelector('.close').click()")
+    tab.click(".close")
 
 
 with new_tab() as tab, serving() as address:
