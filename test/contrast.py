@@ -42,6 +42,13 @@ SET_VISIBILITY = """(selector, value) =>
   document.querySelectorAll(selector).forEach(element => element.style.visibility = value)"""
 
 
+# Marks whatever has words of its own on a plate, so that a selector can find it.
+MARK_WORDS = """() => document.querySelectorAll(".plate :not(title)").forEach(element => {
+  const is_words = node => node.nodeType == Node.TEXT_NODE && node.data.trim() != ""
+  element.toggleAttribute("data-words", [...element.childNodes].some(is_words))
+})"""
+
+
 def measure(tab, selector):
     pictures = []
     for visibility in ["hidden", ""]:
@@ -54,8 +61,9 @@ def paint(tab, selector, part):
     return tab.run("(s, part) => getComputedStyle(document.querySelector(s))[part]", selector, part)
 
 
-def try_words(tab, where, selector):
-    words = measure(tab, selector)
+def try_words(tab, where):
+    tab.run(MARK_WORDS)
+    words = measure(tab, "[data-words]")
     faint = [word["name"] for word in words if max(word["columns"]) < 4.5]
     expect(words and not faint, f"{where}, {len(faint)} of {len(words)} words are faint: {faint[:3]}")
 
@@ -88,8 +96,19 @@ with new_tab() as tab, serving() as address:
         tab.click("button", "Ready first")
         tab.click("#loaf-1")
         where = f"in a {theme} theme"
-        try_words(tab, where, ".hour, .tray-number, .queue text")
+        try_words(tab, where)
         expect(try_marks(tab, where) == 9 + 4, f"{where}, a swatch or a bar is missing")
         try_sliders(tab, where)
+
+        # The open lanes have other tints, and with no card there's the count of loaves.
+        for lane in ["Reopened", "With a rest"]:
+            tab.click("button", lane)
+            try_marks(tab, f"{where}, {lane}")
+        tab.click(".close")
+        try_words(tab, f"{where}, with no card")
+
+        # A phone has its sliders in a dock.
+        tab.resize(390, 1000, pixel_ratio=2)
+        try_sliders(tab, f"{where}, on a phone")
 
 finish()
