@@ -107,6 +107,11 @@ input[type="range"]::-moz-range-thumb {
   box-shadow: 0 0 0 1px var(--ink);
 }
 
+/* A high-contrast theme would drop the line, which is a background, so it's drawn in that theme's ink. */
+@media (forced-colors: active) {
+  input[type="range"] { --ink: CanvasText; forced-color-adjust: none }
+}
+
 /* Each place has one tint, wherever it's shown. */
 .tint-mixer { --tint: #eadfc4 }
 .tint-hoist, .tint-passage { --tint: #c2a56f }

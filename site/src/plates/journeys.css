@@ -52,3 +52,8 @@
   :global(#plate-II) { max-height: 30rem }
   .chart { min-height: 0 }
 }
+
+/* The chart is a picture, so in a high-contrast theme it keeps its paper and ink, as does its key. */
+@media (forced-colors: active) {
+  .chart, .legend { color: var(--ink); background: var(--plate); forced-color-adjust: none }
+}

@@ -51,3 +51,7 @@ h3 { scroll-margin-block: .4rem 3rem }
   h3 { padding-right: 1.8rem; font-size: 1rem }
   .held, .stays, .outcome { grid-column: 1 / -1 }
 }
+
+@media (forced-colors: active) {
+  .bar { border-color: CanvasText; forced-color-adjust: none }
+}
