@@ -98,6 +98,11 @@ class Tab:
         )
         self.settle()
 
+    def set_font_size(self, pixels):
+        """Sets the size that a reader chooses in the browser's settings, which is usually 16."""
+        self.call("Page.setFontSizes", fontSizes={"standard": pixels})
+        self.settle()
+
     def texts(self, selector):
         return self.run("s => [...document.querySelectorAll(s)].map(e => e.textContent)", selector)
 
