@@ -24,7 +24,7 @@ def expect(holds, fault):
 
 
 def finish():
-    for fault in faults[:40]:
+    for fault in faults:
         print(fault)
     sys.exit(f"{len(faults)} faults" if faults else 0)
 

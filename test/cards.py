@@ -64,4 +64,9 @@ with new_tab() as tab, serving() as address:
             tab.resize(width, height)
             try_window(tab, f"at {width} by {height}")
 
+    tab.set_font_size(24)
+    for width, height in [(390, 300), (390, 432), (390, 864), (667, 331), (1140, 432), (1651, 300)]:
+        tab.resize(width, height)
+        try_window(tab, f"with font 24 at {width} by {height}")
+
 finish()
