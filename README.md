@@ -37,7 +37,7 @@ The brief doesn't say whose the hesitations are. Here each belongs to a turn at 
 
 Newest first doesn't breed monsters on every night. When caption 4's table gives it no more than oldest first, a remark under the table gives the first reason that fits: the lane is open, there's room for only one tray, neither order has a monster, or the queue bred one or more monsters already. The last two give the longest wait under each order.
 
-Touching a loaf, or finding one, scrolls just far enough to show its card's name and ×. In a wide window the card stands beside the loaves, and in a narrow one it floats over them. If that window is also short, the card opens under its own loaf's row, and covers nothing.
+Touching a loaf, or finding one, scrolls just far enough to show its card's name and ×. In a wide window the card stands beside the loaves, and in a narrow one it floats over them. If there's too little room for that, as on a phone held sideways, the card opens under its own loaf's row, and covers nothing.
 
 In a high-contrast theme, the engravings, Plate II's legend and the card's bars keep their own colours. The other words, and the sliders' lines, take the theme's.
 
@@ -46,6 +46,7 @@ A seed runs from 1 to 999, and takes effect as it's typed. Anything else is refu
 ## Limits
 
 - **A reader's own night isn't kept.** A page turn shows that caption's night, with the same seed. A reload starts afresh, and "Find one" changes the night if its species isn't about.
+- **It's laid out for a browser font from 16 to 24, in a window at least 390 wide and 300 high.** There each name stays under its own loaf, and nothing scrolls sideways. The text grows with the font, though the words inside an engraving go by its width. A large font gets the layout of a smaller window, so the reader may have to scroll down for a plate. In a phone's layout, a window that's under 18 times the font's size in height has its sliders under the caption, and not docked.
 - **The steady night isn't good with every seed.** It's all good with 957 of the 999, and luck is part of the lesson.
 
 ## The rules that it keeps

@@ -18,17 +18,20 @@
 
 html, body, .light { background: var(--paper); color: var(--ink) }
 
-/* The whole spread is scaled, so that a laptop shows all three plates at once. */
-@media (width > 1100px) {
-  html { font-size: clamp(84%, min(1.11vw, 1.8vh), 135%) }
+/* Windows are measured in ems, so that a large font gets the layout of a smaller window. */
+
+/* The whole spread is scaled, so that a laptop shows all three plates at once. It still grows with
+   the reader's font. */
+@media (width > 68.75em) {
+  html { font-size: clamp(84%, min(1.11vw, 1.8vh) + (100% - 16px) / 2, 135%) }
 }
 
-/* On a phone, the sliders are docked along the bottom of the screen. */
-@media (width <= 760px) {
+/* On a phone, the sliders are docked along the bottom of the screen, unless they'd fill it. */
+@media (width <= 47.5em) and (height >= 18em) {
   :root { --dock-height: 6.2rem; scroll-padding-bottom: var(--dock-height) }
 }
 
-@media (width <= 520px) {
+@media (width <= 32.5em) and (height >= 18em) {
   :root { --dock-height: 8.7rem }
 }
 

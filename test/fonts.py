@@ -10,14 +10,14 @@ NAMES_THAT_SPILL = """() => [...document.querySelectorAll(".figure")].filter(fig
 # The boxes that hold more than they have room for. Two of them have a fixed height.
 OVERFULL = """() => {
   const all = selector => [...document.querySelectorAll(selector)]
-  const boxes = "html, .margin, .caption, .controls, .sliders, .slider, .plate, .entry, button:not(.figure)"
+  const boxes = "html, .margin, .caption, .controls, .sliders, .slider, .plate, h3, .entry, button:not(.figure)"
   return [
     ...all(boxes).filter(box => box.scrollWidth > box.clientWidth),
     ...all(".under-table, .sliders").filter(box => box.scrollHeight > box.clientHeight + 1),
   ].map(box => box.className || box.localName)
 }"""
 
-NARROWEST_PLATE = "() => Math.min(...[...document.querySelectorAll('.plate')].map(e => e.offsetWidth))"
+NARROWEST = "s => Math.min(...[...document.querySelectorAll(s)].map(e => e.offsetWidth))"
 
 TEXT_SIZES = """() => [".passage p", ".slider", ".legend", ".title"]
   .map(selector => parseFloat(getComputedStyle(document.querySelector(selector)).fontSize))"""
@@ -28,6 +28,7 @@ def try_layout(tab, where):
     expect(not spilt, f"{where}, {len(spilt)} names leave their loaves, such as {spilt[:1]}")
     overfull = tab.run(OVERFULL)
     expect(not overfull, f"{where}, too much is in {overfull}")
+    expect(tab.run(NARROWEST, "[type=range]") >= 60, f"{where}, a slider is too short to set")
 
 
 def try_every_caption(tab, where):
@@ -58,7 +59,7 @@ with new_tab() as tab, serving() as address:
             expect(all(a > b for a, b in zip(sizes, smaller)), f"{where}, the text hasn't grown")
             smaller = sizes
             if width == 768 and font > 16:
-                narrowest = tab.run(NARROWEST_PLATE)
+                narrowest = tab.run(NARROWEST, ".plate")
                 expect(narrowest >= 400, f"{where}, a plate is {narrowest} wide")
 
     # These have the longest names, labels, remark and figures.

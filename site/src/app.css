@@ -46,12 +46,12 @@ h1 small {
 
 .spread { grid-column: 1 / -1 }
 
-@media (width <= 1100px) {
+@media (width <= 68.75em) {
   .guide { grid-template-columns: 18.5rem minmax(0, 1fr) }
   .plates { grid-template-columns: minmax(0, 1fr) }
 }
 
-@media (width <= 760px) {
+@media (width <= 47.5em) {
   .guide {
     grid-template-columns: minmax(0, 1fr);
     gap: .7rem;

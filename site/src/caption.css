@@ -43,7 +43,10 @@
 .crowded tbody :is(th, td) { font-size: .88rem; white-space: nowrap }
 .crowded thead th { font-size: .8rem; vertical-align: bottom }
 .crowded tr > :not(:first-child) { padding-left: .3rem }
-.crowded tr > :is(:nth-child(3), :nth-child(4)) { text-align: center }
+
+@media (width >= 20em) {
+  .crowded tr > :is(:nth-child(3), :nth-child(4)) { text-align: center }
+}
 
 /* Four lines are kept for the remark, so that nothing moves as it comes and goes. */
 .under-table { flex: none; height: 4.9em; font-size: .9rem; line-height: 1.2 }
@@ -70,3 +73,13 @@
 .turning { display: flex; gap: .4rem }
 .turning button { min-height: 2.3rem; font-size: 1rem }
 .turning .primary { flex: 1 }
+
+/* A phone with a large font has no room for five columns, so that table is turned on its side. */
+@media (width < 20em) {
+  .crowded { display: grid; grid-auto-flow: column; grid-template: repeat(5, auto) / repeat(3, auto) }
+  .crowded :is(thead, tbody, tr) { display: contents }
+  .crowded thead th { text-align: left }
+  .crowded tbody th { text-align: right }
+  .under-table { height: 7.3em }
+  .turning .primary { line-height: 1.05; white-space: normal }
+}

@@ -30,7 +30,7 @@
 /* The three orders only just fit, so in a wider font their labels have to wrap. */
 .choice button { flex: 1 1 auto; padding-inline: .2rem; line-height: 1.05; white-space: normal }
 
-@media (width <= 760px) {
+@media (width <= 47.5em) and (height >= 18em) {
   .controls { grid-template-rows: none; order: 1; border: 0 }
   .choice :is(button, input) { min-height: 2.5rem; font-size: 1rem }
 
@@ -39,7 +39,7 @@
     inset: auto 0 0;
     z-index: 3;
     grid-template-columns: repeat(4, minmax(0, 1fr));
-    gap: .2rem .8rem;
+    gap: .2rem .6rem;
     height: var(--dock-height);
     padding: .4rem .8rem;
     background: var(--paper);
@@ -57,7 +57,11 @@
 }
 
 /* Four abreast would be too short for a finger to set. */
-@media (width <= 520px) {
+@media (width <= 32.5em) and (height >= 18em) {
   .sliders { grid-template-columns: repeat(2, minmax(0, 1fr)); gap: 0 1.2rem; padding-bottom: .2rem }
   .slider { line-height: 1.1 }
+}
+
+@media (width < 20em) {
+  .sliders { column-gap: .3rem; padding-inline: .3rem }
 }

@@ -48,7 +48,7 @@
 :is(.waits, .totals) b { color: var(--madder); font-size: 1.15rem; font-weight: 600 }
 
 /* If the legend takes a second line, the chart gives way, so Plate III stays on a laptop's screen. */
-@media (width > 1100px) {
+@media (width > 68.75em) {
   :global(#plate-II) { max-height: 30rem }
   .chart { min-height: 0 }
 }

@@ -5,9 +5,10 @@
   min-height: 20.2rem;
 }
 
+/* There are eight to a row, or four in a narrow window, unless their names need more room. */
 .flock {
   display: grid;
-  grid-template-columns: repeat(8, minmax(0, 1fr));
+  grid-template-columns: repeat(auto-fill, minmax(max(12%, 4rem), 1fr));
   margin: 0;
   padding: 0;
   list-style: none;
@@ -79,9 +80,9 @@
   .figure:hover { background: #efe2bf }
 }
 
-@media (width <= 1100px) {
+@media (width <= 68.75em) {
   .aviary { display: block }
-  .flock { grid-template-columns: repeat(4, minmax(0, 1fr)) }
+  .aviary, .flock { grid-template-columns: repeat(auto-fill, minmax(max(24%, 4rem), 1fr)) }
 
   .remarks {
     margin-top: .5rem;
@@ -97,9 +98,9 @@
   .flock:has([aria-pressed="false"]:focus-visible) + .remarks { position: static }
 }
 
-/* A short window has no room for a card over the loaves, so it opens under its own loaf's row. */
-@media (width <= 1100px) and (height < 36em) {
-  .aviary { display: grid; grid-auto-flow: dense; grid-template-columns: repeat(4, minmax(0, 1fr)); gap: 0 }
+/* A small window has no room for a card over the loaves, so it opens under its own loaf's row. */
+@media (width <= 68.75em) and (height < 36em), (width < 20em) {
+  .aviary { display: grid; grid-auto-flow: dense; gap: 0 }
   .flock { display: contents }
   .remarks { grid-column: 1 / -1 }
   .remarks.open { position: static; border-bottom: 3px double var(--rule) }

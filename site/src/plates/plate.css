@@ -15,6 +15,6 @@ h2 { margin: 0; font-size: 1rem; font-style: italic; font-weight: 400; text-alig
 
 .numeral { font-size: .78rem; font-style: normal; letter-spacing: .16em; text-transform: uppercase }
 
-@media (width <= 760px) {
+@media (width <= 47.5em) {
   .plate { margin-block: .25rem; padding-inline: .4rem }
 }

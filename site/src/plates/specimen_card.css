@@ -45,11 +45,15 @@ h3 { scroll-margin-block: .4rem 3rem }
   border: 1px solid #33261a88;
 }
 
-@media (width <= 1100px) {
+@media (width <= 68.75em) {
   .specimen { grid-template-columns: 6.5rem minmax(0, 1fr); column-gap: .6rem }
   .portrait { width: 100% }
   h3 { padding-right: 1.8rem; font-size: 1rem }
   .held, .stays, .outcome { grid-column: 1 / -1 }
+}
+
+@media (width < 20em) {
+  .specimen { grid-template-columns: 4rem minmax(0, 1fr) }
 }
 
 @media (forced-colors: active) {

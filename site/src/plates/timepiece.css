@@ -7,3 +7,9 @@
   text-align: right;
   white-space: nowrap;
 }
+
+/* Beside the buttons, the slider would be no longer than its thumb. */
+@media (width < 20em) {
+  .timepiece { flex-wrap: wrap; justify-content: space-between }
+  .timepiece input { order: -1 }
+}
