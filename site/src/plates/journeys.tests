@@ -201,3 +201,45 @@ test "nor has any on an open lane, though a rest takes the dough past 50%" {
   tab.click(each("Reopened", "With a rest"))
   expect tab.count(css(".ready, .tick")) == 0
 }
+
+fn unready_line(turns: Int) -> Text {
+  "No tray was ready at {turns} of the 24 turns, so the oldest went."
+}
+
+test "ready first says how often no tray was ready, whatever the clock shows" {
+  tab = open_ready_first(caption: 3)
+  tab.type("Room by the window", "3")
+  expect tab.is_visible("No tray was ready at 21 of the 24 turns, so the oldest went.")
+  expect text_of(tab, ".ribbon:has(.ready) .tray-number") == "1 | 2 | 3"
+  expect text_of(tab, ".census li") == "21 hurried | 3 good"
+  for minute in ["0", "95", "480"] {
+    tab.type("Time of night", minute)
+    expect text_of(tab, "#plate-II .unready") == unready_line(21)
+  }
+
+  tab.click(each("Oldest first", "Newest first"))
+  expect text_of(tab, ".unready") == ""
+}
+
+test "in the frost that can be every turn, but an open lane has no such line" {
+  tab = open_ready_first(caption: 2)
+  expect text_of(tab, ".unready") == unready_line(4)
+  tab.type("Pace of mixing", "-18")
+  tab.type("Number of hands", "6")
+  expect text_of(tab, ".unready") == unready_line(24) and tab.count(css(".ready")) == 0
+  for lane in ["Reopened", "With a rest"] {
+    tab.click(lane)
+    expect text_of(tab, ".unready") == ""
+  }
+}
+
+test "with room for four, three turns have no tray ready" {
+  tab = open_ready_first(caption: 7)
+  expect text_of(tab, ".unready") == unready_line(3)
+  expect text_of(tab, ".census li") == "23 good | 1 overblown"
+}
+
+test "there's no such line when every tray has a tick" {
+  tab = open_ready_first()
+  expect tab.count(css(".ready")) == 24 and text_of(tab, ".unready") == ""
+}
