@@ -243,3 +243,39 @@ test "there's no such line when every tray has a tick" {
   tab = open_ready_first()
   expect tab.count(css(".ready")) == 24 and text_of(tab, ".unready") == ""
 }
+
+test "on any night, the line counts just the trays that left the window unready" (drawn: Settings) {
+  set_time_limit(120s)
+  (tab, night) = open_night(Settings { ..drawn, lane: :dug_up, order: :ready_first })
+  unready = night.journeys.count(journey => journey.dough_at(journey.tray.turn.taken).rise() < 50)
+  expect text_of(tab, ".unready") == if unready == 0 { "" } else { unready_line(unready) }
+  expect tab.count(css(".ready")) == 24 - unready
+  tab.click(drawn.order.label)
+  tab.click(drawn.lane.label)
+  expect tab.is_visible(css(".unready"))
+    == (unready > 0 and drawn.order == :ready_first and drawn.lane == :dug_up)
+}
+
+test "the line fits its plate, and none of the five sliders moves as it comes and goes" {
+  set_time_limit(180s)
+  tab = open_ready_first(caption: 2)
+  for (across, down) in [
+    (320, 640), (390, 800), (768, 1024), (1101, 768), (1366, 768), (1440, 900),
+  ] {
+    tab.resize(across, down)
+    for (control, key, has_line) in [
+      ("Chill of the night", "home", false),
+      ("Chill of the night", "end", true),
+      ("Oldest first", "enter", false),
+      ("Ready first", "enter", true),
+    ] {
+      tab.focus(control)
+      sliders = tab.bounding_boxes(css("[type=range]"))
+      tab.press(key)
+      expect tab.bounding_boxes(css("[type=range]")) == sliders
+      expect tab.is_visible(css(".unready")) == has_line
+    }
+
+    expect encloses(tab.bounding_box(css("#plate-II")), tab.bounding_box(css(".unready")))
+  }
+}
