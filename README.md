@@ -13,19 +13,15 @@ It's written in Stet, whose pages are experimental. It has only been tried in Ch
 
 The same release works at the top of a site or in any folder of it.
 
-## An open question
-
-**Should the bakers wait when no tray is ready?** The ticket for "Ready first" doesn't say, and none of its cases has such a turn, though caption 2's frost has four with seed 1. Here they don't wait, and take the oldest tray. An idle plank would break the rules below that the order changes neither the queue's length nor the average wait.
-
 ## How a night goes
 
 From ten o'clock, 24 trays are mixed in turn. Each is hoisted upstairs, waits by the window, crosses the plank, and goes down beside the flue to the oven. The plank goes out at half past eleven, and takes one tray at a time. More hands make it quicker. Once the lane is reopened, one baker walks each tray across, and the number of hands makes no difference to the bread. The others idle on Plate I, and the slider says how many.
 
 The fourth slider limits the room by the window to between 1 and 12 trays, or lifts the limit. The mixer begins a batch only when the trays on the hoist and by the window number fewer than that. Otherwise it *holds off* until the first minute when they do, and a tray that's taken onto the plank makes room in that same minute. A batch that's begun is always finished. A held tray stays in the stack, empty, so holding isn't a wait or a hesitation, and makes no gas or chill. On an open lane nothing is held: the slider says that the limit is unused, and no plate marks it. Only the seventh caption opens with a limit, which is 4.
 
-Each turn at the plank takes the oldest tray, the newest, or with "Ready first" the newest that's ready. A tray by the window is *ready* from the first minute at which its dough has risen to 50%, even if that's the very minute of a turn, and it stays ready however far it rises. If no tray is ready, the turn takes the oldest, which is the nearest to it. No caption opens with "Ready first", and "Find one" never changes to it. The tables on captions 5 and 7 follow it, but caption 4 compares just the other two orders.
+Each turn at the plank takes the oldest tray, the newest, or with "Ready first" the newest that's ready. A tray by the window is *ready* from the first minute at which its dough has risen to 50%, even if that's the very minute of a turn, and it stays ready however far it rises. If no tray is ready, the bakers don't wait, and take the oldest, which is the nearest to it. An idle plank would break the rules below that the order changes neither the queue's length nor the average wait. No caption opens with "Ready first", and "Find one" never changes to it. The tables on captions 5 and 7 follow it, but caption 4 compares just the other two orders.
 
-While "Ready first" is pressed, Plate II has a tick at the minute when each tray became ready. A tray that's taken sooner has none, and nor has any tray on an open lane, where none is by the window. The legend names the tick whenever there is one.
+While "Ready first" is pressed, Plate II has a tick at the minute when each tray became ready. A tray that's taken sooner has none, and nor has any tray on an open lane, where none is by the window. The legend names the tick whenever there is one. If the lane is dug up and some turns had no tray ready, a line at the foot of the plate says how many, over the whole night.
 
 The *queue* on Plate II is just the trays by the window, so a tray on the hoist takes up room before it's counted there. Its chart has the same scale on every night, and stands apart from the rows, with its numbers on the other side.
 

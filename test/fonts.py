@@ -66,7 +66,8 @@ with new_tab() as tab, serving() as address:
     tab.click("#loaf-24")
     try_tightest_windows(tab, "with a monster's card")
     tab.click("#onward")
-    try_tightest_windows(tab, "in the frost")
+    tab.click("button", "Ready first")
+    try_tightest_windows(tab, "with ready first in the frost")
     tab.click("#onward")
     tab.click("#onward")
     tab.slide("Number of hands", 1)

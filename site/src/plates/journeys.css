@@ -47,10 +47,19 @@
 .totals { margin-top: -.4rem }
 :is(.waits, .totals) b { color: var(--madder); font-size: 1.15rem; font-weight: 600 }
 
-/* If the legend takes a second line, the chart gives way, so Plate III stays on a laptop's screen. */
+.footnote { margin-top: -.4rem; font-size: .88rem; line-height: 1.2 }
+.unready { margin: 0; color: var(--madder); font-style: italic; text-align: center }
+
+/* The chart gives way to the legend and the footnote, and the plate keeps its height. So Plate I's
+   slider holds still, and Plate III stays on a laptop's screen. */
 @media (width > 68.75em) {
-  :global(#plate-II) { max-height: 30rem }
+  :global(#plate-II) { min-height: min(30rem, 32vw); contain: size }
   .chart { min-height: 0 }
+}
+
+/* In one column, two lines are kept for the footnote instead, so that the loaves don't jump. */
+@media (width <= 68.75em) {
+  .footnote { align-content: center; min-height: 2.4em }
 }
 
 /* The chart is a picture, so in a high-contrast theme it keeps its paper and ink, as does its key. */

@@ -36,6 +36,14 @@ pub view JourneysPlate(night: Night) {
       <span>"Last loaf " <b class="time-of-night">{time_of_day(night.last_baked())}</b></span>
       if night.total_held() > 0 { <span>"Held off " <b>"{night.total_held()} min"</b></span> }
     </p>
+    <div class="footnote" role="status">
+      turns = night.unready_turns()
+      if turns > 0 {
+        <p class="unready">
+          "No tray was ready at {turns} of the {night.journeys.size} turns, so the oldest went."
+        </p>
+      }
+    </div>
   </Plate>
 }
 

@@ -1,9 +1,9 @@
-import test_tabs { BrowserTab, css }
+import test_tabs { BoundingBox, BrowserTab, css }
 import ../helpers {
   attribute_of, encloses, limited_night, missing, open_night, open_each_sample_night,
   open_ready_first, open_steady_night, text_of, whole_loaf,
 }
-import ../rules/settings { Order, Settings }
+import ../rules/settings { Order, Room, Settings }
 
 with test_tabs
 
@@ -244,16 +244,26 @@ test "there's no such line when every tray has a tick" {
   expect tab.count(css(".ready")) == 24 and text_of(tab, ".unready") == ""
 }
 
-test "on any night, the line counts just the trays that left the window unready" (drawn: Settings) {
+test "under every limit, the line counts just the trays that left the window unready" {
   set_time_limit(120s)
-  (tab, night) = open_night(Settings { ..drawn, lane: :dug_up, order: :ready_first })
-  unready = night.journeys.count(journey => journey.dough_at(journey.tray.turn.taken).rise() < 50)
-  expect text_of(tab, ".unready") == if unready == 0 { "" } else { unready_line(unready) }
-  expect tab.count(css(".ready")) == 24 - unready
-  tab.click(drawn.order.label)
-  tab.click(drawn.lane.label)
-  expect tab.is_visible(css(".unready"))
-    == (unready > 0 and drawn.order == :ready_first and drawn.lane == :dug_up)
+  (pace, hands, chill) = each((8, 1, 0), (12, 4, 10), (10, 3, 21))
+  (tab, first) = open_night(Settings { pace, hands, chill, order: :ready_first, seed: pace })
+  for stop in 1..=13 {
+    tab.type("Room by the window", "{stop}")
+    night = Night(Settings { ..first.settings, room: Room.of(stop) })
+    unready = night.journeys.count(journey => journey.dough_at(journey.tray.turn.taken).rise() < 50)
+    expect text_of(tab, ".unready") == if unready == 0 { "" } else { unready_line(unready) }
+    expect tab.count(css(".ready")) == 24 - unready
+  }
+}
+
+// The clock's slider is measured from the top of the page. A phone scrolls to keep the pressed
+// button still when the loaves' names above it change.
+fn slider_places(tab: BrowserTab) -> List<BoundingBox> {
+  clock_slider = tab.bounding_box("Time of night")
+  top = tab.bounding_box(css(".guide")).y
+  tab.bounding_boxes(css(".slider input"))
+    + [BoundingBox { ..clock_slider, y: clock_slider.y - top }]
 }
 
 test "the line fits its plate, and none of the five sliders moves as it comes and goes" {
@@ -270,9 +280,9 @@ test "the line fits its plate, and none of the five sliders moves as it comes an
       ("Ready first", "enter", true),
     ] {
       tab.focus(control)
-      sliders = tab.bounding_boxes(css("[type=range]"))
+      sliders = slider_places(tab)
       tab.press(key)
-      expect tab.bounding_boxes(css("[type=range]")) == sliders
+      expect slider_places(tab) == sliders
       expect tab.is_visible(css(".unready")) == has_line
     }
 

@@ -311,6 +311,14 @@ pub fn Night.ready_at(self, journey: Journey) -> Minute? {
   journey.tray.batch.queued + ready_after
 }
 
+// The turns at which ready first found no tray ready, and so took one that wasn't.
+pub fn Night.unready_turns(self) -> Int {
+  claim never panics
+
+  if @settings.order != :ready_first or @settings.lane != :dug_up { return 0 }
+  @journeys.count(journey => @ready_at(journey) is none)
+}
+
 // The number of trays by the window.
 pub fn Night.queue_at(self, minute: Int) -> Int {
   @journeys.count(journey => journey.tray.batch.queued <= minute < journey.tray.turn.taken)

@@ -9,6 +9,7 @@ data Model {
   settings: Settings,
   trays: List<ModelTray> = List.filled(24, ModelTray {}),
   crossings: Int = 0,
+  turns_with_none_ready: Int = 0,
   is_holding_off: Bool = false,
 }
 
@@ -89,6 +90,7 @@ fn Model.begin_crossing(edit self, minute: Int) {
     :ready_first => @trays.find_last_where(tray => tray.is_ready()) else oldest
   }
 
+  if not @trays.any(tray => tray.is_ready()) { @turns_with_none_ready += 1 }
   pause = hesitations(@settings.seed, :carriers, 24)[@crossings].minutes
   @crossings += 1
   if @settings.lane == :dug_up {
@@ -133,6 +135,8 @@ fn expect_the_models_night(settings: Settings) {
   }
 
   expect night.queue_lengths() == queue and night.fullest_queue() == queue.max()
+  goes_by_the_dough = settings.order == :ready_first and settings.lane == :dug_up
+  expect night.unready_turns() == if goes_by_the_dough { model.turns_with_none_ready } else { 0 }
   expect night.total_held() == model.trays.sum(tray => tray.held)
   expect night.total_wait() == model.trays.sum(tray => tray.wait)
   expect night.longest_wait() == model.trays.map(tray => tray.wait).max()
