@@ -57,6 +57,33 @@ pub proof fn a_tray_is_ready_from_its_tick(night: Night, journey: Journey, minut
   the_wait_tells_the_rise(night, journey, minute)
 }
 
+// Plate II's number is that of the trays that left the window before they were ready.
+pub proof fn unready_turns_count_the_unready_trays(night: Night) {
+  spec goes_by_the_dough = night.settings.order == :ready_first and night.settings.lane == :dug_up
+  spec unready = night.journeys.count(journey => not is_ready(journey, journey.tray.turn.taken))
+  claim night.unready_turns() == if goes_by_the_dough { unready } else { 0 }
+
+  prove every journey in night.journeys {
+    (night.ready_at(journey) is none) == not is_ready(journey, journey.tray.turn.taken)
+  } by {
+    a_tray_is_ready_from_its_tick(night, journey, journey.tray.turn.taken)
+  }
+}
+
+// So it's true, as Plate II says, that no tray at all was ready at those turns.
+pub proof fn an_unready_tray_goes_only_when_none_is_ready(night: Night, turn: Int, other: Int) {
+  require night.settings.order == :ready_first
+  require 0 <= turn < night.journeys.size and 0 <= other < night.journeys.size
+
+  spec minute = night.journeys[turn].tray.turn.taken
+  claim is_ready(night.journeys[turn], minute) or not is_ready(night.journeys[other], minute)
+
+  if other > turn { no_turn_passes_over_a_ready_tray(night, turn, other) }
+  if other < turn {
+    the_wait_tells_the_rise(night, night.journeys[other], minute)
+  }
+}
+
 // Going by the dough never keeps the bakers up.
 pub proof fn the_order_never_delays_the_last_loaf(first: Night, second: Night) {
   require second.settings == Settings { ..first.settings, order: second.settings.order }
