@@ -54,19 +54,22 @@ def try_window(tab, window):
     tab.click(".close")
 
 
-with new_tab() as tab, serving() as address:
-    tab.visit(address)
+def try_windows(address, font, windows):
+    with new_tab() as tab:
+        tab.visit(address)
+        tab.set_font_size(font)
 
-    # A monster that was held has the tallest card.
-    tab.slide("Room by the window", 12)
-    for width in [320, 390, 520, 568, 760, 761, 844, 1100, 1101, 1366]:
-        for height in [300, 390, 480, 577, 768]:
+        # A monster that was held has the tallest card.
+        tab.slide("Room by the window", 12)
+        for width, height in windows:
             tab.resize(width, height)
-            try_window(tab, f"at {width} by {height}")
+            try_window(tab, f"with font {font} at {width} by {height}")
 
-    tab.set_font_size(24)
-    for width, height in [(390, 300), (390, 432), (390, 864), (667, 331), (1140, 432), (1651, 300)]:
-        tab.resize(width, height)
-        try_window(tab, f"with font 24 at {width} by {height}")
+
+# Each width has a new Chromium, since one can freeze after some forty windows.
+with serving() as address:
+    for width in [320, 390, 520, 568, 760, 761, 844, 1100, 1101, 1366]:
+        try_windows(address, 16, [(width, height) for height in [300, 390, 480, 577, 768]])
+    try_windows(address, 24, [(390, 300), (390, 432), (390, 864), (667, 331), (1140, 432), (1651, 300)])
 
 finish()
