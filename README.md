@@ -4,7 +4,7 @@ The lane is dug up, so the bakers pass their dough between upstairs windows, and
 
 Follow the seven captions, or move the sliders and see what comes out. Touch a loaf to see where it lingered, and press Escape to put it back. The key at the foot of the page will find you any of the eleven species.
 
-It's written in Stet, whose pages are experimental. It has only been tried in Chromium. Running it needs Node 22.15 or later, some of its tests need Chromium, and the scripts in test/ need Python 3.10 too.
+It's written in Stet, whose pages are experimental. It has only been tried in Chromium. Running it needs Node 22.15 or later. Some of its tests need Chromium, and the scripts in test/ need Python 3.10 or later too.
 
     stet run --watch       # serves the page
     stet test --scripts    # runs the tests, and the scripts in test/
@@ -90,8 +90,8 @@ Two kinds of test come up often below. *The model,* in rules/night.tests, plays 
 
 ### Ready first never passes over a ready tray
 
-- **Proved:** With "Ready first", if a turn leaves a ready tray by the window, the one that it takes is ready too, and came later. With no tray ready, a turn takes the oldest. Here "ready" means that the tray is by the window and its own dough has risen to 50%. A tray's tick is at the first minute when it's ready, and it then stays ready until it's taken. A tray that's never ready has no tick. The last loaf comes out at the same time under every order. No night that a caption or "Find one" sets up has this order.
-- **Only tested:** With the other two orders, 828 nights have the same times, places and loaves as before there was a third. They're the 396 above, and 432 that have every limit. Plate II draws each tick at its minute, and has no tick and no entry in the legend under the other orders. The tables on captions 5 and 7 follow the order, caption 4's doesn't, and a new seed keeps it.
+- **Proved:** With "Ready first", if a turn leaves a ready tray by the window, the one that it takes is ready too, and came later. With no tray ready, a turn takes the oldest. Here "ready" means that the tray is by the window and its own dough has risen to 50%. A tray's tick is at the first minute when it's ready, and it then stays ready until it's taken. A tray that's never ready has no tick. The number for Plate II's line is exactly that of the trays that left the window unready, and no tray was ready at any of their turns. It's 0 under the other orders and on an open lane. The last loaf comes out at the same time under every order. No night that a caption or "Find one" sets up has this order.
+- **Only tested:** With the other two orders, 828 nights have the same times, places and loaves as before there was a third. They're the 396 above, and 432 that have every limit. Plate II draws each tick at its minute, and has no tick and no entry in the legend under the other orders. Its line gives that number, shows only when it isn't 0, and moves no slider as it comes and goes, in six sizes of window. The tables on captions 5 and 7 follow the order, caption 4's doesn't, and a new seed keeps it.
 
 ### Caption 4's remark is true of the two nights in its table
 
@@ -110,10 +110,11 @@ Two kinds of test come up often below. *The model,* in rules/night.tests, plays 
 ### The guide can be read and followed
 
 - **Only tested:** What each caption says of its night is true with every seed. Each species' name fits under its loaf, at five widths. No ring's label is where an aside can be, on both open lanes and on three nights with the slowest queue, one of which has a limit and its sign. At 1366 by 768, the three plates and every control are on the first screen under every caption, with "Ready first" too, and a phone has all four sliders in reach together. No time of night is split over two lines, at 61 widths. A seed's refusal stays and goes when it should. Tab keeps every control in sight in four sizes of window, and Enter and Escape never lose the focus. The one exception is that a touched loaf may be behind its own card.
+- **Only tested, on the built site:** It opens at the top of a site and in three folders, and uses nothing outside its own. In 56 windows from 300 high, a touched loaf shows its card's name and ×, and scrolling reaches every loaf and the rest of the card. With forced colours, light and dark, the words on caption 3's plates stand out, the legend and the bars have the chart's colours, and each slider has its line. With fonts of 16, 20 and 24, each name stays under its loaf, nothing scrolls sideways and the text grows, under every caption in four windows. The names and the width are also tried with 16 and 24 where each layout is tightest.
 
 ### Panics
 
-It's proved that working out a night never panics. Nor does asking for its length, its longest wait, its queue's lengths or its remark, or where a tray is at any minute of the day, how far it has risen, when it became ready or where it lingered. The controls and most of the drawing aren't proved, and one test tries them with random steps.
+It's proved that working out a night never panics. Nor does asking for its length, its longest wait, its queue's lengths, its turns with no tray ready or its remark, or where a tray is at any minute of the day, how far it has risen, when it became ready or where it lingered. The controls and most of the drawing aren't proved, and one test tries them with random steps.
 
 ## Where things are
 

@@ -1,6 +1,6 @@
 import test_tabs { BoundingBox, BrowserTab, css, open_tab }
 import ./chapters { Chapter }
-import ./helpers { encloses, limited_night, open_night, open_steady_night }
+import ./helpers { encloses, limited_night, open_night, open_ready_first, open_steady_night }
 import ./rules/settings { Settings }
 import ./rules/species { Species, identify }
 
@@ -41,6 +41,14 @@ test "it shows every control too, under every caption, with a limit and with rea
     tab.click("Ready first")
     expect_all_on_the_first_screen(tab)
   }
+}
+
+test "Plate II's line about unready trays pushes nothing off that screen" {
+  set_time_limit(120s)
+  tab = open_ready_first(caption: 7)
+  tab.resize(1366, 768)
+  expect tab.is_visible(css(".unready"))
+  expect_all_on_the_first_screen(tab)
 }
 
 test "a held tray's card pushes nothing off that screen" {
