@@ -35,7 +35,7 @@ Newest first doesn't breed monsters on every night. When caption 4's table gives
 
 Touching a loaf, or finding one, scrolls just far enough to show its card's name and ×. In a wide window the card stands beside the loaves, and in a narrow one it floats over them. If there's too little room for that, as on a phone held sideways, the card opens under its own loaf's row, and covers nothing.
 
-In a high-contrast theme, the engravings, Plate II's legend and the card's bars keep their own colours. The other words, and the sliders' lines, take the theme's.
+In a high-contrast theme, the engravings, Plate II's legend and the card's bars keep their own colours. So do a touched loaf and a pressed switch. The other words, and the sliders' lines, take the theme's.
 
 A seed runs from 1 to 999, and takes effect as it's typed. Anything else is refused, and leaves the seed that there was before the typing. The refusal stays while that text is in the field, and then until the caption or the night next changes.
 
